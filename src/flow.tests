@@ -1,0 +1,51 @@
+import ./platform { Fluid }
+
+fn pipe(length_m: F64, rise_m: F64, fluid: Fluid = Fluid {}) -> Pipe {
+  Pipe { length_m, rise_m, diameter_m: 0.1, properties: Properties(fluid, 60.0) }
+}
+
+fn lifted(lift_gas: F64) -> Stream {
+  Stream { oil: 300.0, water: 600.0, reservoir_gas: 18_000.0, lift_gas }
+}
+
+test "a trickle of water weighs what a column of water does" {
+  column = 1030.0 * 9.80665 * 2000.0 / 100_000.0
+  expect pipe(2000.0, 2000.0).inlet_bar(Stream { water: 0.01 }, 10.0).is_near(10.0 + column, 0.05)
+}
+
+test "water's friction agrees with the Moody chart" {
+  // At 2 m/s the Reynolds number is 137,000, and the chart's factor is 0.0193.
+  loss = 0.0193 * 1000.0 / 0.1 * 1030.0 * 2.0 * 2.0 / 2.0 / 100_000.0
+  expect pipe(1000.0, 0.0).inlet_bar(Stream { water: 1357.2 }, 10.0).is_near(10.0 + loss, 0.05)
+}
+
+test "a thick liquid's friction agrees with Poiseuille's law" {
+  loss = 32.0 * 1.0 * 1000.0 * 0.2 / (0.1 * 0.1) / 100_000.0
+  thick = pipe(1000.0, 0.0, Fluid { liquid_viscosity_cp: 1000.0 })
+  expect thick.inlet_bar(Stream { water: 135.72 }, 10.0).is_near(10.0 + loss, 0.01)
+}
+
+test "an empty level pipe loses nothing" {
+  expect pipe(1000.0, 0.0).inlet_bar(Stream {}, 10.0) == 10.0
+}
+
+test "gas lightens the column, until its friction costs more than that saves" {
+  needs = [0.0, 30_000.0, 100_000.0, 600_000.0].map(gas => {
+    pipe(2500.0, 2500.0).inlet_bar(lifted(gas), 15.0)
+  })
+
+  expect needs[0] > needs[1] > needs[2]
+  expect needs[3] > needs[2]
+}
+
+test "a few segments do nearly as well as thousands, in either direction" {
+  tubing = pipe(3000.0, each(0.0, 2500.0))
+  stream = lifted(each(0.0, 20_000.0, 150_000.0))
+  exact = tubing.march(stream, 15.0, outlet, 2000)
+  expect tubing.inlet_bar(stream, 15.0).is_near(exact, 0.1)
+  expect tubing.outlet_bar(stream, exact).is_near(15.0, 0.1)
+}
+
+test "nothing is left of a pressure that can't lift the column" {
+  expect pipe(2500.0, 2500.0).outlet_bar(lifted(0.0), 60.0) == 0.0
+}
