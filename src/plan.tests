@@ -1,0 +1,77 @@
+import ./platform { Pipeline }
+import ./samples { platform_of, tired_well }
+
+// The liters at which `surplus` changes sign, which it does once between `low` and `high` Sm3/d.
+fn crossing(low: F64, high: F64, surplus: fn(F64) -> F64) -> Size {
+  var near = low, far = high
+  for _ in 0..50 {
+    middle = (near + far) / 2.0
+    if (surplus(middle) > 0.0) == (surplus(low) > 0.0) { near = middle } else { far = middle }
+  }
+
+  (near * 1000.0).to_int(0, 1 << 40) else panic("a rate")
+}
+
+// The point at which the network's first well balances the separator.
+fn balanced(network: Network, steps: Size, low: F64 = 300.0, high: F64 = 2000.0) -> Point {
+  gas = F64(steps * network.platform.valve_step_sm3d)
+  liters = crossing(low, high, liquid => {
+    network.models[0].wellhead_bar(gas, liquid) - network.platform.separator_bar
+  })
+
+  Point { steps, liters }
+}
+
+test "gas may reach what's available, and no more" {
+  network = Network(platform_of([tired_well("A"), tired_well("B")]))
+  plan = Plan { points: [balanced(network, 4), balanced(network, 6)] }
+  expect is_allowed(network, 100_000, plan)
+  expect not is_allowed(network, 99_999, plan)
+}
+
+test "an open well gets more than its minimum, and at most its maximum" {
+  well = Well { ..tired_well(), min_injection_sm3d: 40_000, max_injection_sm3d: 70_000 }
+  network = Network(platform_of([well]))
+  steps = each(4..=8)
+  expect is_allowed(network, 200_000, Plan { points: [balanced(network, steps)] })
+    == (5 <= steps <= 7)
+}
+
+test "a shut well has no gas and no flow" {
+  network = Network(platform_of([tired_well()]))
+  expect is_allowed(network, 0, all_shut(network))
+  expect not is_allowed(network, 200_000, Plan { points: [Point { steps: 0, liters: 500_000 }] })
+  expect not is_allowed(network, 200_000, Plan { points: [Point { steps: 5, liters: 0 }] })
+  expect not is_allowed(network, 200_000, Plan { points: [] })
+}
+
+test "water may not pass the limit by even a part of a Sm3" {
+  platform = platform_of([tired_well()])
+  plan = Plan { points: [balanced(Network(platform), 5)] }
+  water = plan.points[0].liters * 7 / 10_000
+  expect is_allowed(Network(Platform { ..platform, water_limit_sm3d: water + 1 }), 50_000, plan)
+  expect not is_allowed(Network(Platform { ..platform, water_limit_sm3d: water }), 50_000, plan)
+}
+
+test "a rate that doesn't balance is refused" {
+  network = Network(platform_of([tired_well()]))
+  point = Point { steps: 5, liters: balanced(network, 5).liters + each(-3000, 3000) }
+  expect not is_allowed(network, 200_000, Plan { points: [point] })
+}
+
+test "a rate that ignores the pipeline's back pressure is refused" {
+  piped = Platform {
+    ..platform_of([Well { ..tired_well(), pipeline: "P" }]),
+    pipelines: [Pipeline { name: "P", length_m: 2000.0, diameter_mm: 150.0, into: none }],
+  }
+
+  network = Network(piped)
+  expect not is_allowed(network, 200_000, Plan { points: [balanced(network, 5)] })
+}
+
+test "of a gassy well's two balanced rates, only the higher is allowed" {
+  well = Well { ..tired_well(), gas_oil_ratio: 300.0, water_fraction: 0.3, min_injection_sm3d: 0 }
+  network = Network(Platform { ..platform_of([well]), valve_step_sm3d: 1000, separator_bar: 45.0 })
+  expect is_allowed(network, 1000, Plan { points: [balanced(network, 1, 300.0, 1000.0)] })
+  expect not is_allowed(network, 1000, Plan { points: [balanced(network, 1, 50.0, 300.0)] })
+}
