@@ -1,5 +1,6 @@
 // Platforms for the tests of every module.
-import ./platform { Compressor, Platform, Well }
+import random
+import ./platform { Compressor, FourPlaces, Pipeline, Platform, Well }
 
 pub const example_json: Str = embed "../examples/platform.json"
 
@@ -28,6 +29,56 @@ pub fn platform_of(take wells: List<Well>) -> Platform {
     valve_step_sm3d: 10_000,
     water_limit_sm3d: 100_000,
     compressors: [Compressor { name: "K", capacity_sm3d: 200_000 }],
+    wells,
+  }
+}
+
+fn between(edit rng: random.Rng, low: F64, high: F64) -> F64 { low + (high - low) * rng.float() }
+
+// A tree of pipelines that range from roomy to choking, with wells that range from strong to dead.
+// Each valve has at most `settings` open settings. Gas and water may each be tight or plentiful.
+pub fn random_platform(seed: u64, well_count: Size, settings: Size) -> Platform {
+  var rng = random.new(seed), pipelines = List<Pipeline>(), wells = List<Well>()
+  for index in 0..rng.between(1, 4) {
+    is_riser = index == 0 or rng.chance(0.3)
+    pipelines.push(Pipeline {
+      name: "P{index}",
+      length_m: between(edit rng, 300.0, 6000.0),
+      rise_m: if is_riser { between(edit rng, 80.0, 300.0) } else { 0.0 },
+      diameter_mm: between(edit rng, 70.0, 250.0),
+      into: if is_riser { none } else { "P{rng.below(index)}" },
+    })
+  }
+
+  step = 120_000 / settings
+  for index in 0..well_count {
+    depth_m = between(edit rng, 1800.0, 3200.0)
+    wells.push(Well {
+      name: "W{index}",
+      depth_m,
+      length_m: depth_m * between(edit rng, 1.0, 1.5),
+      injection_depth_m: depth_m * between(edit rng, 0.7, 1.0),
+      tubing_mm: between(edit rng, 62.0, 125.0),
+      reservoir_bar: depth_m * between(edit rng, 0.06, 0.1),
+      productivity_sm3d_per_bar: between(edit rng, 2.0, 50.0),
+      water_fraction: FourPlaces.units(rng.between(2000, 9700)),
+      gas_oil_ratio: between(edit rng, 20.0, 200.0),
+      min_injection_sm3d: rng.between(0, 35_000),
+      max_injection_sm3d: step * settings,
+      pipeline: if rng.chance(0.15) { none } else { "P{rng.below(pipelines.size)}" },
+    })
+  }
+
+  Platform {
+    separator_bar: between(edit rng, 8.0, 25.0),
+    lift_gas_bar: between(edit rng, 120.0, 200.0),
+    valve_step_sm3d: step,
+    water_limit_sm3d: well_count * rng.between(50, 500),
+    compressors: [
+      Compressor { name: "K1", capacity_sm3d: well_count * rng.between(5000, 35_000) },
+      Compressor { name: "K2", capacity_sm3d: well_count * rng.between(5000, 35_000) },
+    ],
+    pipelines,
     wells,
   }
 }

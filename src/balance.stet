@@ -1,0 +1,100 @@
+// Finds the rates at which a system's wells and pipelines agree, for given valve settings.
+import parallel
+import ./curve { Curve, trace_curve }
+import ./flow { Stream }
+import ./network { Network, System }
+import ./plan { Point, shut }
+
+const tolerance_bar = 0.0001
+const max_iterations = 200
+
+pub data Setting { well: Size, steps: Size }
+
+// The wells' curves, each traced when its setting is first needed, since a valve may have
+// thousands.
+pub type Curves { traced: Map<Setting, Curve?> }
+
+pub fn Curves.new() -> Curves { Curves { traced: Map() } }
+
+pub fn Curves.prepare(edit self, network: Network, settings: [Setting]) {
+  missing = settings.filter(setting => setting.steps > 0 and not @traced.has(setting))
+  curves = parallel.map(missing, setting => {
+    gas = F64(setting.steps * network.platform.valve_step_sm3d)
+    trace_curve(network.models[setting.well], gas, network.platform.separator_bar)
+  })
+
+  for index, curve in take curves { @traced[missing[index]] = curve }
+}
+
+// An open well, as the solver sees it.
+type Source { member: Size, node: Size, well: Size, gas: F64, curve: read Curve }
+
+// Returns a point for each member, given its steps, whose curves have to be prepared. A well that
+// can't flow comes back shut. Returns none if the system doesn't settle.
+pub fn balance(network: Network, curves: Curves, system: System, steps: [Size]) -> List<Point>? {
+  var sources = List<Source>()
+  for index, member in system.members {
+    if steps[index] == 0 { continue }
+    traced = curves.traced.get(Setting { well: member.well, steps: steps[index] })
+      else panic("a setting's curve is prepared before it's used")
+    if traced is some(curve) {
+      gas = F64(steps[index] * network.platform.valve_step_sm3d)
+      sources.push(Source { member: index, node: member.node, well: member.well, gas, curve })
+    }
+  }
+
+  // Shutting the most overpowered well eases the others, so they're shut one at a time.
+  var bars = try settle(network, system, sources)
+  while sources.find_max_by(source => source.overload(bars)) is some(worst)
+      and sources[worst].overload(bars) > 0.0 {
+    _ = sources.remove(worst)
+    bars = try settle(network, system, sources)
+  }
+
+  var points = List.filled(system.members.size, shut)
+  for source in sources {
+    liters = (source.curve.liquid_at(bars[source.node]) * 1000.0).round().to_int(0, 1 << 40)
+      else panic("a rate is within its reservoir's bound")
+    points[source.member] = Point { steps: steps[source.member], liters }
+  }
+
+  points
+}
+
+fn Source.overload(self, bars: [F64]) -> F64 { bars[@node] - @curve.highest_bar() }
+
+// Finds pressures at which the wells give the flows that cause those same pressures.
+//
+// Taking each answer as the next guess would swing ever wider on a narrow line, so a guess moves
+// only part of the way. Aitken's rule picks that part from the last two misses.
+fn settle(network: Network, system: System, sources: [Source]) -> List<F64>? {
+  var bars = List.filled(system.lines.size + 1, system.separator_bar)
+  var streams = List.filled(system.members.size, Stream {})
+  var last_misses = List<F64>(), part = 0.5
+  for _ in 0..max_iterations {
+    for source in sources {
+      liquid = source.curve.liquid_at(bars[source.node])
+      streams[source.member] = network.models[source.well].stream(source.gas, liquid)
+    }
+
+    var misses = system.pressures(streams)
+    for node, bar in bars { misses[node] -= bar }
+    if misses.all(miss => miss.abs() <= tolerance_bar) { return bars }
+    if not last_misses.is_empty() { part = next_part(part, last_misses, misses) }
+    for node, miss in misses { bars[node] += part * miss }
+    last_misses = misses
+  }
+
+  none
+}
+
+fn next_part(part: F64, last_misses: [F64], misses: [F64]) -> F64 {
+  var progress = 0.0, change_squared = 0.0
+  for node, last in last_misses {
+    change = last - misses[node]
+    progress += last * change
+    change_squared += change * change
+  }
+
+  if progress > 0.0 { min(part * progress / change_squared, 1.0) } else { part }
+}

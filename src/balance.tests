@@ -1,0 +1,57 @@
+import random
+import ./plan { Plan }
+import ./platform { Pipeline, Platform, Well }
+import ./samples { platform_of, random_platform, tired_well }
+
+fn balance_first(network: Network, steps: [Size]) -> List<Point> {
+  system = network.systems[0]
+  var curves = Curves()
+  curves.prepare(network, List.filled_by(steps.size, index => {
+    Setting { well: system.members[index].well, steps: steps[index] }
+  }))
+
+  balance(network, curves, system, steps) else panic("the system should settle")
+}
+
+fn sharing_a_line(diameter_mm: F64, wells: [Well]) -> Network {
+  Network(Platform {
+    ..platform_of(wells.map(well => Well { ..well, pipeline: "P" })),
+    pipelines: [Pipeline { name: "P", length_m: 3000.0, diameter_mm, into: none }],
+  })
+}
+
+test "opening a neighbor holds a well back" {
+  network = sharing_a_line(120.0, [tired_well("A"), tired_well("B")])
+  alone = balance_first(network, [6, 0])
+  together = balance_first(network, [6, 6])
+  expect alone[1] == shut
+  expect together[0] == together[1]
+  expect together[0].liters < alone[0].liters < 2 * together[0].liters
+}
+
+test "a strong well can kill a weak one" {
+  strong = Well { ..tired_well("A"), reservoir_bar: 400.0, injection_depth_m: 500.0 }
+  weak = Well { ..tired_well("B"), reservoir_bar: 110.0 }
+  network = sharing_a_line(80.0, [strong, weak])
+  expect balance_first(network, [0, 4])[1].liters > 0
+  expect balance_first(network, [6, 4]) == balance_first(network, [6, 0])
+}
+
+test "any settings settle, with each open well's pressure matching its pipeline's" {
+  seed = each(0..150)
+  network = Network(random_platform(u64(seed), 2 + seed % 12, 6))
+  system = network.systems[0]
+  var rng = random.new(u64(seed))
+  for _ in 0..4 {
+    points = balance_first(network, system.members.map(_ => rng.between(0, 6)))
+    var whole = plan.all_shut(network)
+    for index, member in system.members { whole.points[member.well] = points[index] }
+    bars = system.pressures(whole.streams(network, system))
+    for index, member in system.members {
+      if points[index] == shut { continue }
+      gas = F64(points[index].gas(network.platform))
+      wellhead = network.models[member.well].wellhead_bar(gas, points[index].sm3d())
+      expect wellhead.is_near(bars[member.node], 0.02)
+    }
+  }
+}
