@@ -1,6 +1,6 @@
 {
   "separator_bar": 14,
-  "lift_gas_bar": 140,
+  "lift_gas_bar": 175,
   "valve_step_sm3d": 5000,
   "water_limit_sm3d": 4200,
   "compressors": [

@@ -4,7 +4,10 @@
 import cli
 import io
 import system
+import ./network { Network }
 import ./platform
+import ./report { report }
+import ./search
 
 // Shares a platform's lift gas among its wells for the most oil.
 data Options {
@@ -14,8 +17,8 @@ data Options {
 Options is cli.Cli { file as "FILE" }
 
 fn answer(source: [u8]) -> Text {
-  described = platform.parse(source)
-  "{described.wells.size} wells share {described.gas_capacity()} Sm3/d of gas\n"
+  network = Network(platform.parse(source))
+  report(network, search.best_plan(network))
 }
 
 fn report_error(exit_code: u8, message: Str) -> u8 {

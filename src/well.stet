@@ -54,7 +54,7 @@ pub fn Model.rate_bound(self) -> F64 { @productivity * @reservoir_bar }
 // The bottom-hole pressure at which the reservoir supplies this much liquid, or 0 if it can't.
 // Water flows in proportion to the drawdown. So does oil down to the bubble point, and below that
 // it follows Vogel's curve. Their sum is a quadratic, which this solves.
-fn Model.bottom_bar(self, liquid: F64) -> F64 {
+pub fn Model.bottom_bar(self, liquid: F64) -> F64 {
   linear_bar = @reservoir_bar - liquid / @productivity
   if linear_bar <= 0.0 { return 0.0 }
   if linear_bar >= @bubble_bar { return linear_bar }

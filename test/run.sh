@@ -4,7 +4,7 @@ set -eu
 project=$(dirname "$0")/..
 
 "$PROGRAM" "$project/examples/platform.json" > out
-grep -q '8 wells' out
+grep -q 'Valve settings' out
 
 code=0
 "$PROGRAM" missing 2> err || code=$?

@@ -1,0 +1,45 @@
+// Picks combinations of moves that look good if their effects are simply added. Wells that share a
+// pipeline don't quite add up, so the search solves each proposal properly before it takes one.
+import ./survey { Menu, Move }
+
+// What a plan leaves unused, in valve steps and in Sm3/d.
+pub data Room { steps: Int, water: F64 }
+
+// Each move is for a different well.
+pub data Proposal { moves: List<Move>, oil: F64 }
+
+// The best-looking pair may turn out to be just over the water limit, so a few are kept.
+const kept_per_pair = 3
+
+// Moves of one or two wells that fit the room and add oil, with the best first.
+pub fn small_changes(menus: [Menu], room: Room) -> List<Proposal> {
+  var proposals = List<Proposal>()
+  for index, menu in menus {
+    for move in menu {
+      if move.oil > 0.0 and move.steps <= room.steps and move.water <= room.water {
+        proposals.push(Proposal { moves: [move], oil: move.oil })
+      }
+    }
+
+    for other in menus[..index] { proposals.append(best_pairs(menu, other, room)) }
+  }
+
+  proposals.sort_by(proposal => -proposal.oil)
+  proposals
+}
+
+fn best_pairs(first: Menu, second: Menu, room: Room) -> List<Proposal> {
+  var best = List<Proposal>(), to_beat = 0.0
+  for a in first {
+    for b in second {
+      oil = a.oil + b.oil
+      if oil > to_beat and a.steps + b.steps <= room.steps and a.water + b.water <= room.water {
+        best.insert(best.partition_point(each => each.oil >= oil), Proposal { moves: [a, b], oil })
+        best.truncate(kept_per_pair)
+        if best.size == kept_per_pair { to_beat = best[kept_per_pair - 1].oil }
+      }
+    }
+  }
+
+  best
+}

@@ -1,0 +1,128 @@
+// Measures what turning each valve would do to the whole platform, if the others stayed as they
+// are.
+import parallel
+import ./balance { Curves, Setting, balance }
+import ./network { Network, System }
+import ./plan { Plan, Point, units_per_sm3 }
+
+// A valve with more settings than this is tried at this many, and at some near its present one.
+const spread = 16
+
+// One valve's new setting, and what that adds to the platform's totals. Oil and water are in Sm3/d,
+// and count what the well's neighbors lose or gain.
+pub data Move { setting: Setting, steps: Int, oil: F64, water: F64 }
+
+// The moves that are open to one well.
+pub type Menu = List<Move>
+
+// `highest` has the most steps that each well may get.
+pub type Surveyor {
+  highest: List<Size>,
+  curves: Curves,
+  // The members' menus, by a system's index and their steps. A search comes back to many of these.
+  known: Map<(Size, List<Size>), List<Menu>>,
+}
+
+pub fn Surveyor.new(take highest: List<Size>) -> Surveyor {
+  Surveyor { highest, curves: Curves(), known: Map() }
+}
+
+// Returns a menu for each well.
+pub fn Surveyor.survey(edit self, network: Network, plan: Plan) -> List<Menu> {
+  var menus = List.filled(plan.points.size, List<Move>())
+  for index, system in network.systems {
+    key = (index, steps_in(system, plan))
+    if not @known.has(key) { @known[key] = @measure(network, system, plan) }
+    known = @known.get(key) else panic("it was just measured")
+    for at, member in system.members { menus[member.well] = known[at] }
+  }
+
+  menus
+}
+
+fn Surveyor.measure(edit self, network: Network, system: System, plan: Plan) -> List<Menu> {
+  steps = steps_in(system, plan)
+  choices = system.members.map(member => {
+    well = network.platform.wells[member.well]
+    lowest = well.min_injection_sm3d / network.platform.valve_step_sm3d + 1
+    steps_to_try(lowest, @highest[member.well], plan.points[member.well].steps)
+      .map(each => Setting { well: member.well, steps: each })
+  })
+
+  @curves.prepare(network, choices.flat_map(settings => copy settings))
+  @curves.prepare(network, system.members.map(member => {
+    Setting { well: member.well, steps: plan.points[member.well].steps }
+  }))
+
+  parallel.filled_by(choices.size, at => {
+    choices[at].filter_map(setting => {
+      var turned = copy steps
+      turned[at] = setting.steps
+      points = try balance(network, @curves, system, turned)
+      if points[at].steps != setting.steps { return none }  // The well can't flow there.
+      move_to(network, system, plan, setting, points)
+    })
+  })
+}
+
+fn move_to(
+  network: Network,
+  system: System,
+  plan: Plan,
+  setting: Setting,
+  points: [Point],
+) -> Move {
+  var steps = 0, oil = 0, water = 0
+  for at, member in system.members {
+    well = network.platform.wells[member.well]
+    before = plan.points[member.well]
+    steps += points[at].steps - before.steps
+    oil += points[at].oil(well) - before.oil(well)
+    water += points[at].water(well) - before.water(well)
+  }
+
+  Move { setting, steps, oil: sm3(oil), water: sm3(water) }
+}
+
+pub fn sm3(units: Int) -> F64 { F64(units) / F64(units_per_sm3) }
+
+// Shut, settings spread from `lowest` to `highest`, and settings at doubling distances from `now`,
+// by which repeated surveys close in on the best of a fine valve's.
+fn steps_to_try(lowest: Int, highest: Size, now: Size) -> List<Size> {
+  var steps: List<Int> = [0]
+  if lowest <= highest {
+    width = highest - lowest
+    for part in 0..spread { steps.push(lowest + width * part / (spread - 1)) }
+    var distance = 1
+    while now > 0 and distance * (spread - 1) < width {
+      steps.extend([now - distance, now + distance].filter(each => lowest <= each <= highest))
+      distance *= 2
+    }
+  }
+
+  steps.sort()
+  steps.dedup()
+  steps.filter(each => each != now).map(each => Size(each))
+}
+
+// The plan with these valves turned, and the systems that they're in balanced again. Returns none
+// if one doesn't settle. The settings have to come from surveys, or from plans that were surveyed.
+pub fn Surveyor.turned(self, network: Network, plan: Plan, settings: [Setting]) -> Plan? {
+  var next = plan, touched = Set<Size>()
+  for setting in settings {
+    next.points[setting.well].steps = setting.steps
+    touched.add(network.system_of[setting.well])
+  }
+
+  for index in touched {
+    system = network.systems[index]
+    points = try balance(network, @curves, system, steps_in(system, next))
+    for at, member in system.members { next.points[member.well] = points[at] }
+  }
+
+  next
+}
+
+fn steps_in(system: System, plan: Plan) -> List<Size> {
+  system.members.map(member => plan.points[member.well].steps)
+}

@@ -1,0 +1,31 @@
+import ./samples { example_json }
+import ./platform
+
+test "a coarse valve is tried at every setting but its present one" {
+  expect steps_to_try(3, 8, 5) == [0, 3, 4, 6, 7, 8]
+  expect steps_to_try(1, 16, 0) == List.filled_by(16, index => Size(index + 1))
+  expect steps_to_try(9, 8, 0) == []
+}
+
+test "a fine valve is tried at a few settings, including its ends and the next ones" {
+  steps = steps_to_try(100, 100_000, 5000)
+  expect steps.size < 50
+  expect [0, 100, 4999, 5001, 100_000].all(each => steps.has(each))
+}
+
+test "a move says what turning that one valve does to the platform's totals" {
+  network = Network(platform.parse(example_json))
+  var surveyor = Surveyor(List.filled(8, Size(16)))
+  closed = plan.all_shut(network)
+  _ = surveyor.survey(network, closed)
+  opened = [2, 3, 5].map(well => Setting { well: Size(well), steps: 10 })
+  before = surveyor.turned(network, closed, opened) else panic("it settles")
+  menus = surveyor.survey(network, before)
+  expect menus[3].size == 13
+  for move in menus[each(0, 3, 4)] {
+    after = surveyor.turned(network, before, [move.setting]) else panic("it settles")
+    expect move.steps * 5000 == after.gas(network.platform) - before.gas(network.platform)
+    expect move.oil == sm3(after.oil(network.platform) - before.oil(network.platform))
+    expect move.water == sm3(after.water(network.platform) - before.water(network.platform))
+  }
+}
