@@ -11,7 +11,7 @@ pub data Proposal { moves: List<Move>, oil: F64 }
 // The best-looking pair may turn out to be just over the water limit, so a few are kept.
 const kept_per_pair = 3
 
-// Moves of one or two wells that fit the room and add oil, with the best first.
+// Moves of one or two wells that fit the room and add oil.
 pub fn small_changes(menus: [Menu], room: Room) -> List<Proposal> {
   var proposals = List<Proposal>()
   for index, menu in menus {
@@ -24,7 +24,6 @@ pub fn small_changes(menus: [Menu], room: Room) -> List<Proposal> {
     for other in menus[..index] { proposals.append(best_pairs(menu, other, room)) }
   }
 
-  proposals.sort_by(proposal => -proposal.oil)
   proposals
 }
 

@@ -1,9 +1,12 @@
 // Looks for the plan with the most oil. It starts with every well shut, and only ever moves to a
 // plan that has passed the check of the rules.
+import ./knapsack { rearrangements }
 import ./network { Network }
 import ./plan { Plan, all_shut, is_allowed, obeys_rules, units_per_sm3 }
 import ./propose { Room, small_changes }
 import ./survey { Surveyor, sm3 }
+
+const rearrangements_tried = 40
 
 pub fn best_plan(network: Network) -> Plan {
   claim obeys_rules(network, network.platform.gas_capacity(), result)
@@ -27,7 +30,10 @@ fn climb(network: Network, gas: Int, edit surveyor: Surveyor, take start: Plan) 
   loop {
     menus = surveyor.survey(network, best)
     var moved = Set<Size>()
-    for proposal in small_changes(menus, room_left(network, gas, best)) {
+    room = room_left(network, gas, best)
+    var proposals = rearrangements(menus, room, rearrangements_tried) + small_changes(menus, room)
+    proposals.sort_by(proposal => -proposal.oil)
+    for proposal in proposals {
       // A well's menu is out of date once it has moved.
       if proposal.moves.any(move => moved.has(move.setting.well)) { continue }
       settings = proposal.moves.map(move => move.setting)
