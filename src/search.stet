@@ -2,11 +2,15 @@
 // plan that has passed the check of the rules.
 import ./knapsack { rearrangements }
 import ./network { Network }
-import ./plan { Plan, all_shut, is_allowed, obeys_rules, units_per_sm3 }
+import ./plan { Plan, all_shut, is_allowed, obeys_rules, shut, units_per_sm3 }
 import ./propose { Room, small_changes }
-import ./survey { Surveyor, sm3 }
+import ./survey { Menu, Surveyor, sm3 }
 
 const rearrangements_tried = 40
+
+// No more wells are pinned once surveys have listed this many moves. It's a count and not a time,
+// so that a file gives the same plan on any machine.
+const effort_limit = 200_000
 
 pub fn best_plan(network: Network) -> Plan {
   claim obeys_rules(network, network.platform.gas_capacity(), result)
@@ -18,17 +22,89 @@ pub fn best_plan(network: Network) -> Plan {
   })
 
   var surveyor = Surveyor(highest)
-  climb(network, gas, edit surveyor, all_shut(network))
+  explore(network, gas, edit surveyor, all_shut(network))
+}
+
+// A well that has to stay open, or stay shut, for one climb.
+data Pin { well: Size, is_open: Bool }
+
+// Wells on one pipeline can crowd each other out, so a plan that no proposal improves may still
+// have the wrong ones open. This pins each well the other way in turn, and lets the rest adjust to
+// that.
+fn explore(network: Network, gas: Int, edit surveyor: Surveyor, take start: Plan) -> Plan {
+  proved require obeys_rules(network, gas, start)
+  claim obeys_rules(network, gas, result)
+
+  wells = strongest_first(surveyor.survey(network, all_shut(network)))
+  var best = climb(network, gas, edit surveyor, start, none), turn = 0, last_gain = 0
+  while turn < last_gain + wells.size and surveyor.moves_listed < effort_limit {
+    well = wells[turn % wells.size]
+    pin = Pin { well, is_open: best.points[well].steps == 0 }
+    turn += 1
+    for fresh in fresh_starts(network, gas, edit surveyor, best, pin) {
+      adjusted = climb(network, gas, edit surveyor, fresh, pin)
+      next = climb(network, gas, edit surveyor, adjusted, none)
+      if next.oil(network.platform) > best.oil(network.platform) {
+        best = next
+        last_gain = turn
+      }
+    }
+  }
+
+  best
+}
+
+// The wells that can flow at all, by the most oil that each would give alone.
+fn strongest_first(menus: [Menu]) -> List<Size> {
+  menus
+    .filter_map(menu => menu.max_by(move => move.oil))
+    .sorted_by(move => -move.oil)
+    .map(move => move.setting.well)
+}
+
+// Plans in which the pinned well's neighbors are shut, so that they can be chosen again. A well
+// that's pinned open starts once with the least gas that it can, and once with the most.
+fn fresh_starts(
+  network: Network,
+  gas: Int,
+  edit surveyor: Surveyor,
+  plan: Plan,
+  pin: Pin,
+) -> List<Plan> {
+  claim every fresh in result { obeys_rules(network, gas, fresh) }
+
+  var cleared = copy plan
+  for member in network.systems[network.system_of[pin.well]].members {
+    cleared.points[member.well] = shut
+  }
+
+  if not pin.is_open {
+    return [cleared].filter(each => is_allowed(network, gas, each))
+  }
+
+  // If the other systems leave the well no room, they have to start again too.
+  for base in [cleared, all_shut(network)] {
+    openings = surveyor.survey(network, base)[pin.well]
+      .filter_map(move => surveyor.turned(network, base, [move.setting]))
+      .filter(each => is_allowed(network, gas, each))
+    if openings.size > 0 { return [openings[0], openings[openings.size - 1]] }
+  }
+
+  []
 }
 
 // Improves the plan until no proposal does.
-fn climb(network: Network, gas: Int, edit surveyor: Surveyor, take start: Plan) -> Plan {
+fn climb(network: Network, gas: Int, edit surveyor: Surveyor, take start: Plan, pin: Pin?) -> Plan {
   proved require obeys_rules(network, gas, start)
   claim obeys_rules(network, gas, result)
 
   var best = start
   loop {
-    menus = surveyor.survey(network, best)
+    var menus = surveyor.survey(network, best)
+    if pin is some(held) {
+      menus[held.well].retain(move => (move.setting.steps > 0) == held.is_open)
+    }
+
     var moved = Set<Size>()
     room = room_left(network, gas, best)
     var proposals = rearrangements(menus, room, rearrangements_tried) + small_changes(menus, room)
@@ -38,6 +114,7 @@ fn climb(network: Network, gas: Int, edit surveyor: Surveyor, take start: Plan) 
       if proposal.moves.any(move => moved.has(move.setting.well)) { continue }
       settings = proposal.moves.map(move => move.setting)
       next = surveyor.turned(network, best, settings) else continue
+      if pin is some(held) and (next.points[held.well].steps > 0) != held.is_open { continue }
       if is_better(network, gas, next, best) {
         best = next
         moved.extend(settings.map(setting => setting.well))

@@ -1,5 +1,6 @@
+import ./balance { Curves, Setting, balance }
 import ./platform { Platform, Well }
-import ./samples { platform_of, tired_well }
+import ./samples { platform_of, random_platform, tired_well }
 
 fn best_steps(platform: Platform) -> List<Size> {
   best_plan(Network(platform)).points.map(point => point.steps)
@@ -23,4 +24,47 @@ test "with no gas, no water handling or no wells, nothing flows" {
   expect best_steps(Platform { ..platform, compressors: [] }) == [0]
   expect best_steps(Platform { ..platform, water_limit_sm3d: 0 }) == [0]
   expect best_steps(platform_of([])) == []
+}
+
+// The most oil of any allowed plan, found by trying every combination of steps up to `highest`.
+fn most_oil(network: Network, gas: Int, highest: [Size]) -> Int {
+  platform = network.platform
+  var curves = Curves(), most = 0
+  for well, top in highest {
+    curves.prepare(network, List.filled_by(top + 1, steps => Setting { well, steps }))
+  }
+
+  var steps = List.filled(highest.size, Size(0))
+  loop {
+    if steps.sum() * platform.valve_step_sm3d <= gas {
+      var plan = all_shut(network)
+      for system in network.systems {
+        points = balance(network, curves, system, system.members.map(member => steps[member.well]))
+          else panic("the system should settle")
+        for at, member in system.members { plan.points[member.well] = points[at] }
+      }
+
+      if plan.oil(platform) > most and is_allowed(network, gas, plan) { most = plan.oil(platform) }
+    }
+
+    next = List.filled_by(steps.size, at => steps[at] < highest[at]).find(true) else return most
+    steps[..next].fill(0)
+    steps[next] += 1
+  }
+}
+
+fn expect_the_best(seed: Int, wells: Size, settings: Size) {
+  network = Network(random_platform(u64(seed), wells, settings))
+  expect best_plan(network).oil(network.platform)
+    == most_oil(network, network.platform.gas_capacity(), List.filled(wells, settings))
+}
+
+test "on small platforms, it finds as much oil as trying everything does" {
+  set_time_limit(120s)
+  expect_the_best(each(0..60), 4, 4)
+}
+
+test "it finds the best plan where the first wells that it opens crowd out better ones" {
+  set_time_limit(120s)
+  expect_the_best(each(24, 61, 103, 105), 5, 6)
 }

@@ -19,6 +19,7 @@ pub type Menu = List<Move>
 pub type Surveyor {
   highest: List<Size>,
   curves: Curves,
+  pub readonly moves_listed: Int = 0,
   // The members' menus, by a system's index and their steps. A search comes back to many of these.
   known: Map<(Size, List<Size>), List<Menu>>,
 }
@@ -37,6 +38,7 @@ pub fn Surveyor.survey(edit self, network: Network, plan: Plan) -> List<Menu> {
     for at, member in system.members { menus[member.well] = known[at] }
   }
 
+  @moves_listed += menus.sum(menu => menu.size)
   menus
 }
 
