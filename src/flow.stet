@@ -10,9 +10,12 @@ const roughness_m = 0.000045  // commercial steel
 const gas_viscosity_cp = 0.015
 const seconds_per_day = 86_400.0
 const pascals_per_bar = 100_000.0
-const segments = 8
 const outlet = 0.0
 const inlet = 1.0
+
+// An error grows on the way downstream, and shrinks on the way upstream.
+const downstream_segments = 8
+const upstream_segments = 5
 
 // Daily rates in Sm3. Only the reservoir's own gas dissolves in the oil.
 pub data Stream { oil: F64 = 0.0, water: F64 = 0.0, reservoir_gas: F64 = 0.0, lift_gas: F64 = 0.0 }
@@ -30,12 +33,12 @@ pub data Pipe { length_m: F64, rise_m: F64, diameter_m: F64, properties: Propert
 
 // The pressure that's left at the outlet, or 0 if the stream can't get that far.
 pub fn Pipe.outlet_bar(self, stream: Stream, inlet_bar: F64) -> F64 {
-  @march(stream, inlet_bar, inlet, segments)
+  @march(stream, inlet_bar, inlet, downstream_segments)
 }
 
 // The pressure that it takes at the inlet to deliver the stream to the outlet.
 pub fn Pipe.inlet_bar(self, stream: Stream, outlet_bar: F64) -> F64 {
-  @march(stream, outlet_bar, outlet, segments)
+  @march(stream, outlet_bar, outlet, upstream_segments)
 }
 
 // Follows the pressure from one end to the other by Runge-Kutta steps. A position runs from 0 at

@@ -1,9 +1,10 @@
 // Looks for the plan with the most oil. It starts with every well shut, and only ever moves to a
 // plan that has passed the check of the rules.
+import parallel
 import ./knapsack { rearrangements }
 import ./network { Network }
 import ./plan { Plan, all_shut, is_allowed, obeys_rules, shut, units_per_sm3 }
-import ./propose { Room, small_changes }
+import ./propose { Proposal, Room, small_changes }
 import ./survey { Menu, Surveyor, sm3 }
 
 const rearrangements_tried = 40
@@ -109,24 +110,38 @@ fn climb(network: Network, gas: Int, edit surveyor: Surveyor, take start: Plan, 
     room = room_left(network, gas, best)
     var proposals = rearrangements(menus, room, rearrangements_tried) + small_changes(menus, room)
     proposals.sort_by(proposal => -proposal.oil)
-    for proposal in proposals {
+    while parallel.find_where(
+      proposals,
+      each => attempt(network, gas, surveyor, best, pin, each) is not none,
+    ) is some(at) {
+      best = attempt(network, gas, surveyor, best, pin, proposals[at]) else panic("it just worked")
+
       // A well's menu is out of date once it has moved.
-      if proposal.moves.any(move => moved.has(move.setting.well)) { continue }
-      settings = proposal.moves.map(move => move.setting)
-      next = surveyor.turned(network, best, settings) else continue
-      if pin is some(held) and (next.points[held.well].steps > 0) != held.is_open { continue }
-      if is_better(network, gas, next, best) {
-        best = next
-        moved.extend(settings.map(setting => setting.well))
-      }
+      moved.extend(proposals[at].moves.map(move => move.setting.well))
+      proposals = proposals[at + 1..].filter(each => {
+        not each.moves.any(move => moved.has(move.setting.well))
+      })
     }
 
     if moved.is_empty() { return best }
   }
 }
 
-fn is_better(network: Network, gas: Int, next: Plan, best: Plan) -> Bool {
-  next.oil(network.platform) > best.oil(network.platform) and is_allowed(network, gas, next)
+// The plan that a proposal leads to, if that's allowed and has more oil.
+fn attempt(
+  network: Network,
+  gas: Int,
+  surveyor: Surveyor,
+  plan: Plan,
+  pin: Pin?,
+  proposal: Proposal,
+) -> Plan? {
+  claim if result is some(next) { obeys_rules(network, gas, next) }
+
+  next = try surveyor.turned(network, plan, proposal.moves.map(move => move.setting))
+  if pin is some(held) and (next.points[held.well].steps > 0) != held.is_open { return none }
+  if next.oil(network.platform) <= plan.oil(network.platform) { return none }
+  if is_allowed(network, gas, next) { next } else { none }
 }
 
 fn room_left(network: Network, gas: Int, plan: Plan) -> Room {

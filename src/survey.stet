@@ -110,7 +110,7 @@ fn steps_to_try(lowest: Int, highest: Size, now: Size) -> List<Size> {
 // The plan with these valves turned, and the systems that they're in balanced again. Returns none
 // if one doesn't settle. The settings have to come from surveys, or from plans that were surveyed.
 pub fn Surveyor.turned(self, network: Network, plan: Plan, settings: [Setting]) -> Plan? {
-  var next = plan, touched = Set<Size>()
+  var next = copy plan, touched = Set<Size>()
   for setting in settings {
     next.points[setting.well].steps = setting.steps
     touched.add(network.system_of[setting.well])
