@@ -3,7 +3,7 @@ import parallel
 import ./curve { Curve, trace_curve }
 import ./flow { Stream }
 import ./network { Network, System }
-import ./plan { Point, shut }
+import ./plan { Plan, Point, shut }
 
 const tolerance_bar = 0.0001
 const max_iterations = 200
@@ -24,6 +24,24 @@ pub fn Curves.prepare(edit self, network: Network, settings: [Setting]) {
   })
 
   for index, curve in take curves { @traced[missing[index]] = curve }
+}
+
+// The plan with these valves turned, and the systems that they're in balanced again. Returns none
+// if one doesn't settle.
+pub fn rebalance(network: Network, curves: Curves, plan: Plan, settings: [Setting]) -> Plan? {
+  var next = copy plan, touched = Set<Size>()
+  for setting in settings {
+    next.points[setting.well].steps = setting.steps
+    touched.add(network.system_of[setting.well])
+  }
+
+  for index in touched {
+    system = network.systems[index]
+    points = try balance(network, curves, system, next.steps_in(system))
+    for at, member in system.members { next.points[member.well] = points[at] }
+  }
+
+  next
 }
 
 // An open well, as the solver sees it.

@@ -138,3 +138,7 @@ pub fn Plan.streams(self, network: Network, system: System) -> List<Stream> {
     network.models[member.well].stream(F64(point.gas(network.platform)), point.sm3d())
   })
 }
+
+pub fn Plan.steps_in(self, system: System) -> List<Size> {
+  system.members.map(member => @points[member.well].steps)
+}

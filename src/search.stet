@@ -13,6 +13,9 @@ const rearrangements_tried = 40
 // so that a file gives the same plan on any machine.
 const effort_limit = 200_000
 
+// The gas that there is, in Sm3/d, and the most steps that each well may get.
+data Limits { gas: Int, highest: List<Size> }
+
 pub fn best_plan(network: Network) -> Plan {
   claim obeys_rules(network, network.platform.gas_capacity(), result)
 
@@ -22,8 +25,30 @@ pub fn best_plan(network: Network) -> Plan {
     Size(min(well.max_injection_sm3d else gas, gas) / platform.valve_step_sm3d)
   })
 
-  var surveyor = Surveyor(highest)
-  explore(network, gas, edit surveyor, all_shut(network))
+  explore(network, Limits { gas, highest })
+}
+
+// The best plan for less gas that can be reached without opening any valve further.
+pub fn best_reduction(network: Network, plan: Plan, gas: Int) -> Plan {
+  proved require gas >= 0, plan.points.size == network.platform.wells.size
+  claim obeys_rules(network, gas, result)
+  claim every index, point in result.points { point.steps <= plan.points[index].steps }
+
+  explore(network, Limits { gas, highest: plan.points.map(point => point.steps) })
+}
+
+spec fn is_within(network: Network, limits: Limits, plan: Plan) -> Bool {
+  obeys_rules(network, limits.gas, plan)
+    and plan.points.size == limits.highest.size
+    and every index, point in plan.points { point.steps <= limits.highest[index] }
+}
+
+fn fits(network: Network, limits: Limits, plan: Plan) -> Bool {
+  claim result == is_within(network, limits, plan)
+
+  plan.points.size == limits.highest.size
+    and (every index, point in plan.points { point.steps <= limits.highest[index] })
+    and is_allowed(network, limits.gas, plan)
 }
 
 // A well that has to stay open, or stay shut, for one climb.
@@ -32,19 +57,21 @@ data Pin { well: Size, is_open: Bool }
 // Wells on one pipeline can crowd each other out, so a plan that no proposal improves may still
 // have the wrong ones open. This pins each well the other way in turn, and lets the rest adjust to
 // that.
-fn explore(network: Network, gas: Int, edit surveyor: Surveyor, take start: Plan) -> Plan {
-  proved require obeys_rules(network, gas, start)
-  claim obeys_rules(network, gas, result)
+fn explore(network: Network, limits: Limits) -> Plan {
+  proved require limits.gas >= 0, limits.highest.size == network.platform.wells.size
+  claim is_within(network, limits, result)
 
-  wells = strongest_first(surveyor.survey(network, all_shut(network)))
-  var best = climb(network, gas, edit surveyor, start, none), turn = 0, last_gain = 0
+  var surveyor = Surveyor(limits.highest)
+  start = all_shut(network)
+  wells = strongest_first(surveyor.survey(network, start))
+  var best = climb(network, limits, edit surveyor, start, none), turn = 0, last_gain = 0
   while turn < last_gain + wells.size and surveyor.moves_listed < effort_limit {
     well = wells[turn % wells.size]
     pin = Pin { well, is_open: best.points[well].steps == 0 }
     turn += 1
-    for fresh in fresh_starts(network, gas, edit surveyor, best, pin) {
-      adjusted = climb(network, gas, edit surveyor, fresh, pin)
-      next = climb(network, gas, edit surveyor, adjusted, none)
+    for fresh in fresh_starts(network, limits, edit surveyor, best, pin) {
+      adjusted = climb(network, limits, edit surveyor, fresh, pin)
+      next = climb(network, limits, edit surveyor, adjusted, none)
       if next.oil(network.platform) > best.oil(network.platform) {
         best = next
         last_gain = turn
@@ -67,27 +94,25 @@ fn strongest_first(menus: [Menu]) -> List<Size> {
 // that's pinned open starts once with the least gas that it can, and once with the most.
 fn fresh_starts(
   network: Network,
-  gas: Int,
+  limits: Limits,
   edit surveyor: Surveyor,
   plan: Plan,
   pin: Pin,
 ) -> List<Plan> {
-  claim every fresh in result { obeys_rules(network, gas, fresh) }
+  claim every fresh in result { is_within(network, limits, fresh) }
 
   var cleared = copy plan
   for member in network.systems[network.system_of[pin.well]].members {
     cleared.points[member.well] = shut
   }
 
-  if not pin.is_open {
-    return [cleared].filter(each => is_allowed(network, gas, each))
-  }
+  if not pin.is_open { return [cleared].filter(each => fits(network, limits, each)) }
 
   // If the other systems leave the well no room, they have to start again too.
   for base in [cleared, all_shut(network)] {
     openings = surveyor.survey(network, base)[pin.well]
       .filter_map(move => surveyor.turned(network, base, [move.setting]))
-      .filter(each => is_allowed(network, gas, each))
+      .filter(each => fits(network, limits, each))
     if openings.size > 0 { return [openings[0], openings[openings.size - 1]] }
   }
 
@@ -95,9 +120,15 @@ fn fresh_starts(
 }
 
 // Improves the plan until no proposal does.
-fn climb(network: Network, gas: Int, edit surveyor: Surveyor, take start: Plan, pin: Pin?) -> Plan {
-  proved require obeys_rules(network, gas, start)
-  claim obeys_rules(network, gas, result)
+fn climb(
+  network: Network,
+  limits: Limits,
+  edit surveyor: Surveyor,
+  take start: Plan,
+  pin: Pin?,
+) -> Plan {
+  proved require is_within(network, limits, start)
+  claim is_within(network, limits, result)
 
   var best = start
   loop {
@@ -107,14 +138,15 @@ fn climb(network: Network, gas: Int, edit surveyor: Surveyor, take start: Plan, 
     }
 
     var moved = Set<Size>()
-    room = room_left(network, gas, best)
+    room = room_left(network, limits.gas, best)
     var proposals = rearrangements(menus, room, rearrangements_tried) + small_changes(menus, room)
     proposals.sort_by(proposal => -proposal.oil)
     while parallel.find_where(
       proposals,
-      each => attempt(network, gas, surveyor, best, pin, each) is not none,
+      each => attempt(network, limits, surveyor, best, pin, each) is not none,
     ) is some(at) {
-      best = attempt(network, gas, surveyor, best, pin, proposals[at]) else panic("it just worked")
+      best =
+        attempt(network, limits, surveyor, best, pin, proposals[at]) else panic("it just worked")
 
       // A well's menu is out of date once it has moved.
       moved.extend(proposals[at].moves.map(move => move.setting.well))
@@ -130,18 +162,18 @@ fn climb(network: Network, gas: Int, edit surveyor: Surveyor, take start: Plan, 
 // The plan that a proposal leads to, if that's allowed and has more oil.
 fn attempt(
   network: Network,
-  gas: Int,
+  limits: Limits,
   surveyor: Surveyor,
   plan: Plan,
   pin: Pin?,
   proposal: Proposal,
 ) -> Plan? {
-  claim if result is some(next) { obeys_rules(network, gas, next) }
+  claim if result is some(next) { is_within(network, limits, next) }
 
   next = try surveyor.turned(network, plan, proposal.moves.map(move => move.setting))
   if pin is some(held) and (next.points[held.well].steps > 0) != held.is_open { return none }
   if next.oil(network.platform) <= plan.oil(network.platform) { return none }
-  if is_allowed(network, gas, next) { next } else { none }
+  if fits(network, limits, next) { next } else { none }
 }
 
 fn room_left(network: Network, gas: Int, plan: Plan) -> Room {

@@ -68,3 +68,12 @@ test "it finds the best plan where the first wells that it opens crowd out bette
   set_time_limit(120s)
   expect_the_best(each(24, 61, 103, 105), 5, 6)
 }
+
+test "with half the gas, it finds as much oil as trying every way to turn valves down does" {
+  set_time_limit(120s)
+  network = Network(random_platform(u64(each(0..40)), 5, 6))
+  plan = best_plan(network)
+  gas = plan.gas(network.platform) / 2
+  expect best_reduction(network, plan, gas).oil(network.platform)
+    == most_oil(network, gas, plan.points.map(point => point.steps))
+}

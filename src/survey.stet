@@ -1,7 +1,7 @@
 // Measures what turning each valve would do to the whole platform, if the others stayed as they
 // are.
 import parallel
-import ./balance { Curves, Setting, balance }
+import ./balance { Curves, Setting, balance, rebalance }
 import ./network { Network, System }
 import ./plan { Plan, Point, units_per_sm3 }
 
@@ -32,7 +32,7 @@ pub fn Surveyor.new(take highest: List<Size>) -> Surveyor {
 pub fn Surveyor.survey(edit self, network: Network, plan: Plan) -> List<Menu> {
   var menus = List.filled(plan.points.size, List<Move>())
   for index, system in network.systems {
-    key = (index, steps_in(system, plan))
+    key = (index, plan.steps_in(system))
     if not @known.has(key) { @known[key] = @measure(network, system, plan) }
     known = @known.get(key) else panic("it was just measured")
     for at, member in system.members { menus[member.well] = known[at] }
@@ -43,7 +43,7 @@ pub fn Surveyor.survey(edit self, network: Network, plan: Plan) -> List<Menu> {
 }
 
 fn Surveyor.measure(edit self, network: Network, system: System, plan: Plan) -> List<Menu> {
-  steps = steps_in(system, plan)
+  steps = plan.steps_in(system)
   choices = system.members.map(member => {
     well = network.platform.wells[member.well]
     lowest = well.min_injection_sm3d / network.platform.valve_step_sm3d + 1
@@ -107,24 +107,7 @@ fn steps_to_try(lowest: Int, highest: Size, now: Size) -> List<Size> {
   steps.filter(each => each != now).map(each => Size(each))
 }
 
-// The plan with these valves turned, and the systems that they're in balanced again. Returns none
-// if one doesn't settle. The settings have to come from surveys, or from plans that were surveyed.
+// The settings have to come from surveys, or from plans that were surveyed.
 pub fn Surveyor.turned(self, network: Network, plan: Plan, settings: [Setting]) -> Plan? {
-  var next = copy plan, touched = Set<Size>()
-  for setting in settings {
-    next.points[setting.well].steps = setting.steps
-    touched.add(network.system_of[setting.well])
-  }
-
-  for index in touched {
-    system = network.systems[index]
-    points = try balance(network, @curves, system, steps_in(system, next))
-    for at, member in system.members { next.points[member.well] = points[at] }
-  }
-
-  next
-}
-
-fn steps_in(system: System, plan: Plan) -> List<Size> {
-  system.members.map(member => plan.points[member.well].steps)
+  rebalance(network, @curves, plan, settings)
 }
