@@ -2,10 +2,10 @@
   "separator_bar": 14,
   "lift_gas_bar": 175,
   "valve_step_sm3d": 5000,
-  "water_limit_sm3d": 4200,
+  "water_limit_sm3d": 2400,
   "compressors": [
-    {"name": "K-101", "capacity_sm3d": 220000},
-    {"name": "K-102", "capacity_sm3d": 130000}
+    {"name": "K-101", "capacity_sm3d": 280000},
+    {"name": "K-102", "capacity_sm3d": 170000}
   ],
   "pipelines": [
     {"name": "Riser", "length_m": 180, "rise_m": 140, "diameter_mm": 203},

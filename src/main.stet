@@ -4,6 +4,7 @@
 import cli
 import io
 import system
+import ./cutback
 import ./network { Network }
 import ./platform
 import ./report { report }
@@ -18,7 +19,8 @@ Options is cli.Cli { file as "FILE" }
 
 fn answer(source: [u8]) -> Text {
   network = Network(platform.parse(source))
-  report(network, search.best_plan(network))
+  plan = search.best_plan(network)
+  report(network, plan, cutback.cutbacks(network, plan))
 }
 
 fn report_error(exit_code: u8, message: Str) -> u8 {

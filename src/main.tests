@@ -2,15 +2,16 @@
 import server/scenarios { CommandResult, run_command }
 
 const example: Str = embed "../examples/platform.json"
+const example_report: Str = embed "../examples/platform.out"
 
 fn with_tool(scene: fn()) {
   scenarios.run(main, autostart: false, files: [("platform.json", example)], scene)
 }
 
-test "reads a file or standard input" with scenarios {
+test "plans the example, from a file or from standard input" with scenarios {
   with_tool(() => {
-    expected = run_command("platform.json")
-    expect expected.exit_code == 0 and expected.stdout.contains("Valve settings")
+    expected = CommandResult { stdout: example_report }
+    expect run_command("platform.json") == expected
     expect run_command("-", input: example) == expected
   })
 }

@@ -8,7 +8,7 @@ fn complaint(good: Str, bad: Str) -> Text {
 
 test "reads the example, with its defaults" {
   platform = parse(example)
-  expect platform.gas_capacity() == 350_000
+  expect platform.gas_capacity() == 450_000
   expect platform.wells[0].water_fraction == 0.62
   expect platform.wells[0].pipeline is none
   expect platform.pipelines[1].rise_m == 0.0

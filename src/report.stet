@@ -1,13 +1,21 @@
 // Writes a plan as tables for the people who will set the valves.
+import printf
 import unicode
+import ./cutback { Cutback, covers_every_loss }
 import ./network { Network }
 import ./plan { Plan, obeys_rules, units_per_sm3 }
+import ./platform { Compressor, Platform }
 
-pub fn report(network: Network, plan: Plan) -> Text {
+pub fn report(network: Network, plan: Plan, cutbacks: [Cutback]) -> Text {
   proved require obeys_rules(network, network.platform.gas_capacity(), plan)
+  proved require covers_every_loss(network, plan, cutbacks)
 
   var sections: List<Text> = [totals(network, plan), valve_settings(network, plan)]
   if not network.platform.pipelines.is_empty() { sections.push(pipelines(network, plan)) }
+  for index, lost in network.platform.compressors {
+    sections.push(cutback_order(network.platform, plan, lost, cutbacks[index]))
+  }
+
   sections.join("\n")
 }
 
@@ -74,6 +82,36 @@ fn pipelines(network: Network, plan: Plan) -> Text {
   }
 
   "Pipelines (gas includes the reservoirs' own)\n" + table_of(rows, 4)
+}
+
+fn cutback_order(platform: Platform, plan: Plan, lost: Compressor, cutback: Cutback) -> Text {
+  gas_left = (platform.gas_capacity() - lost.capacity_sm3d).with_commas()
+  heading = "If {printf.replace_control_chars(lost.name)} is lost, {gas_left} Sm3/d of gas is left."
+  if cutback.stages.is_empty() { return "{heading} That's enough, so cut nothing.\n" }
+
+  var rows: List<List<Text>> = [
+    ["Well", "Order", "From", "To", "Total gas", "Total oil", "Total water"],
+  ]
+  for number, stage in cutback.stages {
+    before = if number == 0 { plan } else { cutback.stages[number - 1] }
+    for index, well in platform.wells {
+      (from, to) = (before.points[index].steps, stage.points[index].steps)
+      if from == to { continue }
+      rows.push([well.name, "{number + 1}", "{from}", if to == 0 { "shut" } else { "{to}" }])
+    }
+
+    edit last = rows[rows.size - 1]
+    last.push(stage.gas(platform).with_commas())
+    last.push(volume(stage.oil(platform)))
+    last.push(volume(stage.water(platform)))
+  }
+
+  var text = "{heading} Cut back in this order:\n" + table_of(rows, 6)
+  if rows.size - 1 > cutback.stages.size {
+    text += "Make cuts with the same number together, as none of them is safe alone.\n"
+  }
+
+  text
 }
 
 // A table with a name and then this many numbers in each row.
