@@ -13,6 +13,11 @@ S-1      18   90,000  231.0  490.8      26.8   189.9
 S-2      13   65,000  213.7  197.3      26.8   174.3
 S-3    shut
 
+Why wells are shut, with the other valves as above
+A-2  too little gas and water handling are left
+N-3  it would add no oil, once its push on other wells is counted
+S-3  it has no stable flow against its back pressure, or lift gas can't get into it
+
 Pipelines (gas includes the reservoirs' own)
 Pipeline   Liquid      Gas  Inlet  Outlet
 Riser     2,727.6  408,890   18.4    14.0

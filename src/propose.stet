@@ -1,9 +1,18 @@
 // Picks combinations of moves that look good if their effects are simply added. Wells that share a
 // pipeline don't quite add up, so the search solves each proposal properly before it takes one.
-import ./survey { Menu, Move }
+import ./plan { Plan, units_per_sm3 }
+import ./platform { Platform }
+import ./survey { Menu, Move, sm3 }
 
 // What a plan leaves unused, in valve steps and in Sm3/d.
 pub data Room { steps: Int, water: F64 }
+
+pub fn room_left(platform: Platform, gas: Int, plan: Plan) -> Room {
+  Room {
+    steps: (gas - plan.gas(platform)).floor_div(platform.valve_step_sm3d),
+    water: sm3(platform.water_limit_sm3d * units_per_sm3 - plan.water(platform)),
+  }
+}
 
 // Each move is for a different well.
 pub data Proposal { moves: List<Move>, oil: F64 }

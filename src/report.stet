@@ -5,12 +5,14 @@ import ./cutback { Cutback, covers_every_loss }
 import ./network { Network }
 import ./plan { Plan, obeys_rules, units_per_sm3 }
 import ./platform { Compressor, Platform }
+import ./reasons { why_shut }
 
 pub fn report(network: Network, plan: Plan, cutbacks: [Cutback]) -> Text {
   proved require obeys_rules(network, network.platform.gas_capacity(), plan)
   proved require covers_every_loss(network, plan, cutbacks)
 
   var sections: List<Text> = [totals(network, plan), valve_settings(network, plan)]
+  if plan.points.any(point => point.steps == 0) { sections.push(shut_wells(network, plan)) }
   if not network.platform.pipelines.is_empty() { sections.push(pipelines(network, plan)) }
   for index, lost in network.platform.compressors {
     sections.push(cutback_order(network.platform, plan, lost, cutbacks[index]))
@@ -60,6 +62,15 @@ fn valve_settings(network: Network, plan: Plan) -> Text {
   }
 
   "Valve settings (rates in Sm3/d, pressures in bar)\n" + table_of(rows, 6)
+}
+
+fn shut_wells(network: Network, plan: Plan) -> Text {
+  var rows = List<List<Text>>()
+  for index, reason in why_shut(network, plan) {
+    if reason is some(why) { rows.push([network.platform.wells[index].name, why.text]) }
+  }
+
+  "Why wells are shut, with the other valves as above\n" + table_of(rows, 0)
 }
 
 fn pipelines(network: Network, plan: Plan) -> Text {

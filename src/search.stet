@@ -3,9 +3,9 @@
 import parallel
 import ./knapsack { rearrangements }
 import ./network { Network }
-import ./plan { Plan, all_shut, is_allowed, obeys_rules, shut, units_per_sm3 }
-import ./propose { Proposal, Room, small_changes }
-import ./survey { Menu, Surveyor, sm3 }
+import ./plan { Plan, all_shut, is_allowed, obeys_rules, shut }
+import ./propose { Proposal, room_left, small_changes }
+import ./survey { Menu, Surveyor, highest_steps }
 
 const rearrangements_tried = 40
 
@@ -20,12 +20,7 @@ pub fn best_plan(network: Network) -> Plan {
   claim obeys_rules(network, network.platform.gas_capacity(), result)
 
   platform = network.platform
-  gas = platform.gas_capacity()
-  highest = platform.wells.map(well => {
-    Size(min(well.max_injection_sm3d else gas, gas) / platform.valve_step_sm3d)
-  })
-
-  explore(network, Limits { gas, highest })
+  explore(network, Limits { gas: platform.gas_capacity(), highest: highest_steps(platform) })
 }
 
 // The best plan for less gas that can be reached without opening any valve further.
@@ -138,7 +133,7 @@ fn climb(
     }
 
     var moved = Set<Size>()
-    room = room_left(network, limits.gas, best)
+    room = room_left(network.platform, limits.gas, best)
     var proposals = rearrangements(menus, room, rearrangements_tried) + small_changes(menus, room)
     proposals.sort_by(proposal => -proposal.oil)
     while parallel.find_where(
@@ -174,12 +169,4 @@ fn attempt(
   if pin is some(held) and (next.points[held.well].steps > 0) != held.is_open { return none }
   if next.oil(network.platform) <= plan.oil(network.platform) { return none }
   if fits(network, limits, next) { next } else { none }
-}
-
-fn room_left(network: Network, gas: Int, plan: Plan) -> Room {
-  platform = network.platform
-  Room {
-    steps: (gas - plan.gas(platform)).floor_div(platform.valve_step_sm3d),
-    water: sm3(platform.water_limit_sm3d * units_per_sm3 - plan.water(platform)),
-  }
 }

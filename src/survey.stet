@@ -4,6 +4,7 @@ import parallel
 import ./balance { Curves, Setting, balance, rebalance }
 import ./network { Network, System }
 import ./plan { Plan, Point, units_per_sm3 }
+import ./platform { Platform, Well }
 
 // A valve with more settings than this is tried at this many, and at some near its present one.
 const spread = 16
@@ -45,8 +46,7 @@ pub fn Surveyor.survey(edit self, network: Network, plan: Plan) -> List<Menu> {
 fn Surveyor.measure(edit self, network: Network, system: System, plan: Plan) -> List<Menu> {
   steps = plan.steps_in(system)
   choices = system.members.map(member => {
-    well = network.platform.wells[member.well]
-    lowest = well.min_injection_sm3d / network.platform.valve_step_sm3d + 1
+    lowest = lowest_steps(network.platform, network.platform.wells[member.well])
     steps_to_try(lowest, @highest[member.well], plan.points[member.well].steps)
       .map(each => Setting { well: member.well, steps: each })
   })
@@ -87,6 +87,19 @@ fn move_to(
 }
 
 pub fn sm3(units: Int) -> F64 { F64(units) / F64(units_per_sm3) }
+
+// The first step that's above the well's minimum injection.
+pub fn lowest_steps(platform: Platform, well: Well) -> Int {
+  well.min_injection_sm3d / platform.valve_step_sm3d + 1
+}
+
+// For each well, the last step that's within its maximum injection and the compressors' capacity.
+pub fn highest_steps(platform: Platform) -> List<Size> {
+  gas = platform.gas_capacity()
+  platform.wells.map(well => {
+    Size(min(well.max_injection_sm3d else gas, gas) / platform.valve_step_sm3d)
+  })
+}
 
 // Shut, settings spread from `lowest` to `highest`, and settings at doubling distances from `now`,
 // by which repeated surveys close in on the best of a fine valve's.

@@ -1,5 +1,4 @@
 import ./samples { example_json }
-import ./platform
 
 test "a coarse valve is tried at every setting but its present one" {
   expect steps_to_try(3, 8, 5) == [0, 3, 4, 6, 7, 8]

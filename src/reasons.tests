@@ -1,0 +1,32 @@
+import ./platform { Compressor, Platform, Well }
+import ./samples { platform_of, tired_well }
+import ./search { best_plan }
+
+fn reasons_on(platform: Platform) -> List<Reason?> {
+  network = Network(platform)
+  why_shut(network, best_plan(network))
+}
+
+test "a well that's no use says why" {
+  wells: List<Well> = [
+    tired_well("Good"),
+    Well { ..tired_well("Narrow"), min_injection_sm3d: 20_000, max_injection_sm3d: 25_000 },
+    Well { ..tired_well("Empty"), reservoir_bar: 20.0 },
+    Well { ..tired_well("Watered"), water_fraction: 1 },
+  ]
+
+  expect reasons_on(platform_of(wells)) == [none, :no_setting, :cannot_flow, :no_gain]
+}
+
+test "a well that loses to a better one says what ran out" {
+  good = Well { ..tired_well("Good"), water_fraction: 0.1, max_injection_sm3d: 60_000 }
+  roomy = platform_of([
+    good,
+    Well { ..tired_well("Poor"), water_fraction: 0.99, min_injection_sm3d: 40_000 },
+  ])
+  compressors: List<Compressor> = [Compressor { name: "K", capacity_sm3d: 60_000 }]
+  expect reasons_on(roomy) == [none, none]
+  expect reasons_on(Platform { ..roomy, compressors }) == [none, :no_gas]
+  expect reasons_on(Platform { ..roomy, water_limit_sm3d: 200 }) == [none, :no_water_room]
+  expect reasons_on(Platform { ..roomy, compressors, water_limit_sm3d: 200 }) == [none, :no_room]
+}
