@@ -10,6 +10,7 @@ const roughness_m = 0.000045  // commercial steel
 const gas_viscosity_cp = 0.015
 const seconds_per_day = 86_400.0
 const pascals_per_bar = 100_000.0
+const blocked_bar = 10_000.0  // far more than any reservoir can push against
 const outlet = 0.0
 const inlet = 1.0
 
@@ -33,32 +34,33 @@ pub data Pipe { length_m: F64, rise_m: F64, diameter_m: F64, properties: Propert
 
 // The pressure that's left at the outlet, or 0 if the stream can't get that far.
 pub fn Pipe.outlet_bar(self, stream: Stream, inlet_bar: F64) -> F64 {
-  @march(stream, inlet_bar, inlet, downstream_segments)
+  @march(stream, inlet_bar, inlet, downstream_segments) else 0.0
 }
 
-// The pressure that it takes at the inlet to deliver the stream to the outlet.
+// The pressure that it takes at the inlet to deliver the stream to the outlet. On a pipe that's far
+// too narrow for the stream the sums run away, and then it's `blocked_bar`.
 pub fn Pipe.inlet_bar(self, stream: Stream, outlet_bar: F64) -> F64 {
-  @march(stream, outlet_bar, outlet, upstream_segments)
+  min(@march(stream, outlet_bar, outlet, upstream_segments) else blocked_bar, blocked_bar)
 }
 
 // Follows the pressure from one end to the other by Runge-Kutta steps. A position runs from 0 at
 // the outlet to 1 at the inlet, and its square is the part of the length. That makes the steps
 // shortest near the outlet, where expanding gas changes the gradient fastest.
-fn Pipe.march(self, stream: Stream, start_bar: F64, start: F64, count: Int) -> F64 {
+fn Pipe.march(self, stream: Stream, start_bar: F64, start: F64, count: Int) -> F64? {
   friction = @friction_factor(stream)
   step = (1.0 - 2.0 * start) / F64(count)
   half = step / 2.0
   var bar = start_bar
   for segment in 0..count {
     at = start + step * F64(segment)
-    k1 = @slope(stream, friction, at, bar) else return 0.0
-    k2 = @slope(stream, friction, at + half, bar + half * k1) else return 0.0
-    k3 = @slope(stream, friction, at + half, bar + half * k2) else return 0.0
-    k4 = @slope(stream, friction, at + step, bar + step * k3) else return 0.0
+    k1 = try @slope(stream, friction, at, bar)
+    k2 = try @slope(stream, friction, at + half, bar + half * k1)
+    k3 = try @slope(stream, friction, at + half, bar + half * k2)
+    k4 = try @slope(stream, friction, at + step, bar + step * k3)
     bar += step * (k1 + 2.0 * k2 + 2.0 * k3 + k4) / 6.0
   }
 
-  if bar > 0.0 { bar } else { 0.0 }
+  if bar > 0.0 { bar } else { none }
 }
 
 fn Pipe.slope(self, stream: Stream, friction: F64, position: F64, bar: F64) -> F64? {

@@ -41,11 +41,16 @@ test "gas lightens the column, until its friction costs more than that saves" {
 test "a few segments do nearly as well as thousands, in either direction" {
   tubing = pipe(3000.0, each(0.0, 2500.0))
   stream = lifted(each(0.0, 20_000.0, 150_000.0))
-  exact = tubing.march(stream, 15.0, outlet, 2000)
+  exact = tubing.march(stream, 15.0, outlet, 2000) else panic("it flows")
   expect tubing.inlet_bar(stream, 15.0).is_near(exact, 0.1)
   expect tubing.outlet_bar(stream, exact).is_near(15.0, 0.1)
 }
 
 test "nothing is left of a pressure that can't lift the column" {
   expect pipe(2500.0, 2500.0).outlet_bar(lifted(0.0), 60.0) == 0.0
+}
+
+test "a pipe that's far too narrow blocks the flow, and doesn't let it through for nothing" {
+  straw = Pipe { ..pipe(1_000_000.0, 0.0), diameter_m: 0.01 }
+  expect straw.inlet_bar(lifted(each(1e5, 1e7, 1e9)), 15.0) == blocked_bar
 }

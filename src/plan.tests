@@ -75,3 +75,29 @@ test "of a gassy well's two balanced rates, only the higher is allowed" {
   expect is_allowed(network, 1000, Plan { points: [balanced(network, 1, 300.0, 1000.0)] })
   expect not is_allowed(network, 1000, Plan { points: [balanced(network, 1, 50.0, 300.0)] })
 }
+
+test "a well that's steady by itself is refused where its riser would load up" {
+  well = Well {
+    ..tired_well(),
+    depth_m: 1.0,
+    reservoir_bar: 140.0,
+    gas_oil_ratio: 300.0,
+    water_fraction: 0.3,
+    min_injection_sm3d: 0,
+    pipeline: "R",
+  }
+
+  riser = Pipeline { name: "R", length_m: 2000.0, rise_m: 2000.0, diameter_mm: 150.0, into: none }
+  network = Network(Platform { ..platform_of([well]), valve_step_sm3d: 1000, pipelines: [riser] })
+  model = network.models[0]
+  (low, high, is_stable) = each((10.0, 400.0, false), (400.0, 2500.0, true))
+  liters = crossing(low, high, liquid => {
+    back_bar = network.systems[0].pressures([model.stream(1000.0, liquid)])[1]
+    model.wellhead_bar(1000.0, liquid) - back_bar
+  })
+
+  point = Point { steps: 1, liters }
+  expect low + 1.0 < point.sm3d() < high - 1.0
+  expect model.can_hold(1000.0, point.sm3d())
+  expect is_allowed(network, 1000, Plan { points: [point] }) == is_stable
+}

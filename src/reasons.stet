@@ -11,7 +11,7 @@ pub table Reason | text: Str {
   no_gas         | "too little gas is left"
   no_water_room  | "too little water handling is left"
   no_room        | "too little gas and water handling are left"
-  borderline     | "it would leave a well on the edge of stable flow"
+  borderline     | "the plan that would open it fails the check for stable flow"
 }
 
 // Returns a reason for each well, which is none for an open one.
