@@ -1,0 +1,54 @@
+#!/bin/sh
+# Plans 60 wells on 12 flowlines and 6 risers, with both gas and water short, and checks the rules
+# again from the printed report alone.
+set -eu
+
+awk 'BEGIN {
+  print "{\"separator_bar\": 14, \"lift_gas_bar\": 190, \"valve_step_sm3d\": 5000,"
+  print "\"water_limit_sm3d\": 11000, \"compressors\": ["
+  print "{\"name\": \"K1\", \"capacity_sm3d\": 1502000}, {\"name\": \"K2\", \"capacity_sm3d\": 901000}],"
+  print "\"pipelines\": ["
+  for (n = 0; n < 6; n++)
+    printf "{\"name\": \"R%d\", \"length_m\": 200, \"rise_m\": 150, \"diameter_mm\": 300},\n", n
+  for (n = 0; n < 12; n++)
+    printf "{\"name\": \"L%d\", \"length_m\": %d, \"diameter_mm\": 200, \"into\": \"R%d\"}%s\n",
+      n, 1500 + 350 * n, n / 2, (n < 11 ? "," : "")
+  print "], \"wells\": ["
+  for (n = 0; n < 60; n++) {
+    printf "{\"name\": \"W%d\", \"pipeline\": \"L%d\", \"depth_m\": %d, \"tubing_mm\": %d,\n",
+      n, n / 5, 2300 + n * 137 % 700, 76 + 24 * (n % 3)
+    printf "\"reservoir_bar\": %d, \"productivity_sm3d_per_bar\": %d, \"water_fraction\": 0.%d,\n",
+      180 + n * 29 % 60, 5 + n * 17 % 35, 40 + n * 23 % 56
+    printf "\"gas_oil_ratio\": %d, \"min_injection_sm3d\": 20000, \"max_injection_sm3d\": 130000}%s\n",
+      40 + n * 31 % 70, (n < 59 ? "," : "")
+  }
+  print "]}"
+}' > platform.json
+
+"$PROGRAM" platform.json > report
+
+tr -d , < report | awk '
+  function need(holds, what) { if (!holds) { print "line " NR ": " what; failed = 1 } }
+  /^$/ { section = "" }
+  /^Water / { total_water = $2 }
+  /^Valve settings/ { section = "valves" }
+  /^If / { section = "cutback"; lost = $2; left[lost] = $5 }
+  section == "valves" && /^W[0-9]/ && $2 != "shut" {
+    need($3 == $2 * 5000, "the gas is not in whole steps")
+    need($3 > 20000 && $3 <= 130000, "the gas is outside the range of the valve")
+    steps[$1] = $2; gas += $3; water += $5; open++
+  }
+  section == "cutback" && /^W[0-9]/ {
+    need($3 == steps[$1] && ($4 == "shut" || $4 < $3), "this is not a cut from the plan")
+    need($7 <= 11000, "a stage has too much water")
+    freed[lost] += ($3 - $4) * 5000
+  }
+  END {
+    need(open >= 20 && gas > 2300000 && total_water > 10900, "the plan leaves its limits unused")
+    need(gas <= 2403000, "there is not that much gas")
+    need(total_water <= 11000, "there is too much water")
+    need((water - total_water) ^ 2 <= (0.05 * (open + 1)) ^ 2, "the water does not add up")
+    need(left["K1"] == 901000 && gas - freed["K1"] <= 901000, "too little is cut for K1")
+    need(left["K2"] == 1502000 && gas - freed["K2"] <= 1502000, "too little is cut for K2")
+    exit failed
+  }' || { cat report; exit 1; }
