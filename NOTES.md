@@ -12,3 +12,14 @@
 4. No plan exceeds the water handling limit, and nor does any stage of a cutback.
 5. A cutback only turns valves down, and ends within what the remaining compressors can give.
 6. The plan gives the most oil that the search can find under those rules.
+
+## Other rules that a user would notice
+- A well counts as stable if its wellhead pressure is within 0.05 bar of its pipeline's, and a rate 5% lower would leave it pressure to spare while one 5% higher would leave it short. That has to hold both with the back pressure fixed and with the pipeline's response to that well.
+- Lift gas gets into a well only if the casing's pressure at the valve is at least 5 bar above the tubing's. Otherwise that setting isn't used.
+- A well that would give less than 0.1 Sm3/d of liquid doesn't count as flowing.
+- Gas is left unused if more of it would add no oil.
+- A cutback turns each valve once, starting with the one that loses the least oil for the gas that it frees. A cut waits if making it now would break a rule, and if none can be made alone, the rest are made together.
+- Until a cutback's last stage, the valves may be set for more gas than the remaining compressors give. Those stages are the way down, and aren't places to stop.
+- Each cutback is for losing one compressor, from the printed plan.
+- The same file always gives the same plan. On a large platform the search stops after a fixed amount of work.
+- An unknown field, a repeated name or a value outside the correlations' range is refused, with the place and the reason.
