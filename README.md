@@ -79,7 +79,8 @@ that the plan and the cutbacks that are handed to the report have passed that ch
 
 That each open well is at a **stable flowing point** is part of the same check, so it's checked on
 every plan and stage. That this part judges stability rightly is only tested, as is the physics,
-against textbook cases. Reading the file and printing the tables are only tested too.
+against textbook cases. Reading the file, adding up the compressors and printing the tables are only
+tested too.
 
 **That the plan has the most oil is only tested,** and isn't guaranteed. The tests compare the search
 with trying every combination, on small platforms. In a trial of 1,000 random platforms with five

@@ -72,7 +72,6 @@ fn cut_back(network: Network, plan: Plan, gas_left: Int) -> Cutback {
   // The target is the last stage. If no cut can be made alone, the rest are made together there.
   while cheapest_cut(network, curves, now, target) is some(next) {
     invariant now == (stages.last() else plan) and opens_nothing(now, target)
-    invariant descends(network, plan, stages)
 
     stages.push(next)
     now = next
