@@ -33,7 +33,7 @@ spec fn opens_nothing(before: Plan, after: Plan) -> Bool {
 pub spec fn covers_every_loss(network: Network, plan: Plan, cutbacks: [Cutback]) -> Bool {
   compressors = network.platform.compressors
   cutbacks.size == compressors.size and every index, cutback in cutbacks {
-    gas_left = network.platform.gas_capacity() - compressors[index].capacity_sm3d
+    gas_left = compressors.without(index).sum(other => other.capacity_sm3d)
     is_safe(network, plan, gas_left, cutback)
   }
 }

@@ -42,6 +42,8 @@ pub fn Plan.water(self, platform: Platform) -> Int {
 }
 
 pub fn Plan.oil(self, platform: Platform) -> Int {
+  claim result == exact_oil(platform, self)
+
   var total = 0
   for index, point in @points { total += point.oil(platform.wells[index]) }
   total
@@ -51,6 +53,13 @@ pub fn Plan.oil(self, platform: Platform) -> Int {
 spec fn exact_water(platform: Platform, plan: Plan) -> Int {
   range_list(0, min(plan.points.size, platform.wells.size)).sum(index => {
     plan.points[index].liters * platform.wells[index].water_fraction.units
+  })
+}
+
+// Whatever of the liquid isn't water, in the same units.
+spec fn exact_oil(platform: Platform, plan: Plan) -> Int {
+  range_list(0, min(plan.points.size, platform.wells.size)).sum(index => {
+    plan.points[index].liters * (10_000 - platform.wells[index].water_fraction.units)
   })
 }
 

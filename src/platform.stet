@@ -96,5 +96,7 @@ fn refuse_repeats(kind: Str, names: [Name]) {
 }
 
 pub fn Platform.gas_capacity(self) -> Int {
+  claim result == @compressors.sum(compressor => compressor.capacity_sm3d)
+
   @compressors.sum(compressor => Int(compressor.capacity_sm3d))
 }

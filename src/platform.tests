@@ -14,6 +14,17 @@ test "reads the example, with its defaults" {
   expect platform.pipelines[1].rise_m == 0.0
 }
 
+test "the gas is what all of the compressors give, however many there are" {
+  (capacities, total) = each<(List<DailyRate>, Int)>(
+    ([], 0),
+    ([70, 0, 70, 5], 145),
+    ([1_000_000_000, 1_000_000_000, 1_000_000_000], 3_000_000_000),
+  )
+
+  compressors = capacities.map(capacity_sm3d => Compressor { name: "K", capacity_sm3d })
+  expect Platform { ..parse(example), compressors }.gas_capacity() == total
+}
+
 test "says where a value is wrong" {
   expect complaint("0.62", "62") == `"wells[0].water_fraction": must be 0 to 1`
   expect complaint("2650", "-1") == `"wells[0].depth_m": must be 1 to 20000`
