@@ -10,7 +10,7 @@
 2. A well is either shut, with no gas and no flow, or gets more than its minimum injection and no more than its maximum.
 3. Every open well is at a stable flowing point: its reservoir supplies what its tubing lifts against the back pressure of all the other wells, and it comes back if its rate is disturbed.
 4. No plan exceeds the water handling limit, and nor does any stage of a cutback.
-5. A cutback only turns valves down, and ends within what the remaining compressors can give.
+5. A cutback only turns valves down, each at most once, and ends within what the remaining compressors can give. Every stage turns a valve, and only the last may turn several.
 6. The plan gives the most oil that the search can find under those rules.
 
 ## Other rules that a user would notice
@@ -18,7 +18,7 @@
 - Lift gas gets into a well only if the casing's pressure at the valve is at least 5 bar above the tubing's. Otherwise that setting isn't used.
 - A well that would give less than 0.1 Sm3/d of liquid doesn't count as flowing.
 - Gas is left unused if more of it would add no oil.
-- A cutback turns each valve once, starting with the one that loses the least oil for the gas that it frees. A cut waits if making it now would break a rule, and if none can be made alone, the rest are made together.
+- A cutback starts with the valve that loses the least oil for the gas that it frees. A cut waits if making it now would break a rule or kill a neighbor, and if none can be made alone, the rest are made together.
 - Until a cutback's last stage, the valves may be set for more gas than the remaining compressors give. Those stages are the way down, and aren't places to stop.
 - Each cutback is for losing one compressor, from the printed plan.
 - The same file always gives the same plan. On a large platform the search stops after a fixed amount of work.

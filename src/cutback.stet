@@ -10,23 +10,58 @@ import ./search { best_reduction }
 // The plans to pass through, in order. There are none if the other compressors are enough.
 pub data Cutback { stages: List<Plan> }
 
-// Where the stages end takes no more gas than is left.
+// The stages end within the gas that's left, and there are none unless the plan takes more.
 pub spec fn is_safe(network: Network, plan: Plan, gas_left: Int, cutback: Cutback) -> Bool {
-  descends(network, plan, cutback.stages)
-    and obeys_rules(network, gas_left, cutback.stages.last() else plan)
+  stages = cutback.stages
+  gas = plan.points.sum(point => point.steps) * network.platform.valve_step_sm3d
+  descends(network, plan, stages)
+    and obeys_rules(network, gas_left, stages.last() else plan)
+    and (stages.size == 0) == (gas <= gas_left)
+    // Only the last stage may have several cuts.
+    and every index in 0..stages.size - 1 {
+      turns_one_at_most(before_stage(plan, stages, index), stages[index])
+    }
 }
 
-// Every stage obeys the rules, and opens no valve further than the one before it.
+// Every stage obeys the rules, and turns down some valve that no earlier stage has turned.
 spec fn descends(network: Network, plan: Plan, stages: [Plan]) -> Bool {
   every index, stage in stages {
+    before = before_stage(plan, stages, index)
     obeys_rules(network, network.platform.gas_capacity(), stage)
-      and opens_nothing(if index == 0 { plan } else { stages[index - 1] }, stage)
+      and opens_nothing(before, stage)
+      and closes_something(before, stage)
+      and turns_none_again(plan, before, stage)
   }
 }
+
+spec fn before_stage(plan: Plan, stages: [Plan], index: Int) -> Plan {
+  stages.get(index - 1) else plan
+}
+
+spec fn steps_at(plan: Plan, well: Int) -> Int { plan.points.get(well)?.steps else 0 }
 
 spec fn opens_nothing(before: Plan, after: Plan) -> Bool {
   before.points.size == after.points.size
     and every index, point in after.points { point.steps <= before.points[index].steps }
+}
+
+spec fn closes_something(before: Plan, after: Plan) -> Bool {
+  any well, point in after.points { point.steps < steps_at(before, well) }
+}
+
+// A valve that's turned was still where the plan had it.
+spec fn turns_none_again(plan: Plan, before: Plan, after: Plan) -> Bool {
+  every well, point in before.points {
+    steps_at(after, well) == point.steps or point.steps == steps_at(plan, well)
+  }
+}
+
+spec fn turns_one_at_most(before: Plan, after: Plan) -> Bool {
+  every well, point in after.points {
+    every other in 0..well {
+      point.steps == steps_at(before, well) or steps_at(after, other) == steps_at(before, other)
+    }
+  }
 }
 
 // There's a safe cutback for the loss of each compressor, in the platform's order.
@@ -45,6 +80,10 @@ pub fn cutbacks(network: Network, plan: Plan) -> List<Cutback> {
   compressors = network.platform.compressors
   var found = List<Cutback>()
   for index, lost in compressors {
+    invariant found.size == index and every at, cutback in found {
+      is_safe(network, plan, compressors.without(at).sum(other => other.capacity_sm3d), cutback)
+    }
+
     twin = compressors[..index].find_where(other => other.capacity_sm3d == lost.capacity_sm3d)
     found.push(
       if twin is some(at) {
@@ -72,6 +111,11 @@ fn cut_back(network: Network, plan: Plan, gas_left: Int) -> Cutback {
   // The target is the last stage. If no cut can be made alone, the rest are made together there.
   while cheapest_cut(network, curves, now, target) is some(next) {
     invariant now == (stages.last() else plan) and opens_nothing(now, target)
+    invariant closes_something(now, target) and turns_none_again(plan, now, target)
+    invariant descends(network, plan, stages)
+    invariant every index, stage in stages {
+      turns_one_at_most(before_stage(plan, stages, index), stage)
+    }
 
     stages.push(next)
     now = next
@@ -85,9 +129,7 @@ fn cut_back(network: Network, plan: Plan, gas_left: Int) -> Cutback {
 // the gas that it frees. Returns none if none can, or if only one is left.
 fn cheapest_cut(network: Network, curves: Curves, now: Plan, target: Plan) -> Plan? {
   claim if result is some(next) {
-    obeys_rules(network, network.platform.gas_capacity(), next)
-      and opens_nothing(now, next)
-      and opens_nothing(next, target)
+    obeys_rules(network, network.platform.gas_capacity(), next) and is_one_cut(now, next, target)
   }
 
   platform = network.platform
@@ -106,13 +148,36 @@ fn cheapest_cut(network: Network, curves: Curves, now: Plan, target: Plan) -> Pl
   none
 }
 
-// A cut can take a well past its target, if it can't flow until its neighbors have been cut too.
-fn is_on_the_way(now: Plan, next: Plan, target: Plan) -> Bool {
-  claim result == (opens_nothing(now, next) and opens_nothing(next, target))
+// One valve has gone all the way to its target, and some other still has to.
+spec fn is_one_cut(now: Plan, next: Plan, target: Plan) -> Bool {
+  opens_nothing(now, next)
+    and opens_nothing(next, target)
+    and closes_something(now, next)
+    and closes_something(next, target)
+    and turns_one_at_most(now, next)
+    and turns_none_again(now, next, target)
+}
 
-  now.points.size == next.points.size == target.points.size and every index, point in next.points {
-    target.points[index].steps <= point.steps <= now.points[index].steps
+// A cut can kill its own well, if that can't flow until its neighbors have been cut too. It can
+// also kill a neighbor that needs its gas to lighten their riser. Either way, it has to wait.
+fn is_on_the_way(now: Plan, next: Plan, target: Plan) -> Bool {
+  claim result == is_one_cut(now, next, target)
+
+  if not (now.points.size == next.points.size == target.points.size) { return false }
+  turned = first_cut(now, next) else return false
+  first_cut(next, target) is not none and every well, point in next.points {
+    point.steps == (if well == turned { target } else { now }).points[well].steps
+      and point.steps >= target.points[well].steps
   }
+}
+
+// The first well whose valve is turned down.
+fn first_cut(before: Plan, after: Plan) -> Size? {
+  for well, point in after.points {
+    if point.steps < before.points[well].steps { return well }
+  }
+
+  none
 }
 
 fn settings_of(plan: Plan) -> List<Setting> {

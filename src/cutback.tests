@@ -49,6 +49,17 @@ test "a cheap cut has to wait if it would let a wet neighbor pass the water limi
   expect tight.stages.map(stage => steps_of(stage)) == [[10, 0], [0, 0]]
 }
 
+test "a cheap cut has to wait if its gas is what keeps a neighbor flowing up their riser" {
+  gassy = Well { ..tired_well("Gassy"), productivity_sm3d_per_bar: 1.0, pipeline: "R" }
+  weak = Well { ..tired_well("Weak"), reservoir_bar: 170.0, pipeline: "R" }
+  riser = Pipeline { name: "R", length_m: 600.0, rise_m: 600.0, diameter_mm: 200.0, into: none }
+  network = Network(Platform { ..platform_of([gassy, weak]), pipelines: [riser] })
+  expect steps_of(plan_at(network, [0, 2])) == [0, 0]
+
+  cutback = cut_back(network, plan_at(network, [10, 2]), 0)
+  expect cutback.stages.map(stage => steps_of(stage)) == [[10, 0], [0, 0]]
+}
+
 test "each stage frees gas within the water limit, and no valve is turned twice" {
   set_time_limit(120s)
   network = Network(random_platform(u64(each(0..30)), 6, 6))
