@@ -1,5 +1,5 @@
 import ./platform { Compressor, Pipeline, Platform, Well }
-import ./samples { platform_of, random_platform, tired_well }
+import ./samples { deep_water_platform, platform_of, random_platform, tired_well }
 import ./search { best_plan }
 
 fn steps_of(plan: Plan) -> List<Size> { plan.points.map(point => point.steps) }
@@ -80,5 +80,41 @@ test "each stage frees gas within the water limit, and no valve is turned twice"
     }
 
     expect before.gas(platform) <= platform.compressors[1 - index].capacity_sm3d
+  }
+}
+
+// The oil lost for each Sm3 of gas that's freed, if just this valve is turned. It's none if that
+// would kill a well or break a rule.
+fn price_of_cut(network: Network, now: Plan, well: Size, to: Size) -> F64? {
+  platform = network.platform
+  var steps = steps_of(now)
+  steps[well] = to
+  next = plan_at(network, steps)
+  if steps_of(next) != steps or not is_allowed(network, now.gas(platform), next) { return none }
+  F64(now.oil(platform) - next.oil(platform)) / F64(now.gas(platform) - next.gas(platform))
+}
+
+test "the cheapest safe cut goes first, and cuts go together only if none is safe alone" {
+  set_time_limit(120s)
+  network = Network(
+    each(
+      random_platform(u64(each(0..10)), 5, 4),
+      // Cuts kill neighbors on these.
+      deep_water_platform(u64(each(58, 170, 253, 345, 593, 672)), 5),
+    )
+  )
+
+  start = best_plan(network)
+  for cutback in cutbacks(network, start) {
+    target = steps_of(cutback.stages.last() else continue)
+    var now = copy start
+    for stage in cutback.stages {
+      wells = List.filled_by(target.size, well => Size(well))
+      waiting = wells.filter(well => now.points[well].steps != target[well])
+      turned = waiting.filter(well => stage.points[well].steps == target[well])
+      safe = waiting.filter_map(well => (well, try price_of_cut(network, now, well, target[well])))
+      expect turned == if safe.min_by(cut => cut.1) is some(cut) { [cut.0] } else { waiting }
+      now = stage
+    }
   }
 }

@@ -82,3 +82,40 @@ pub fn random_platform(seed: u64, well_count: Size, settings: Size) -> Platform 
     wells,
   }
 }
+
+// Shallow, gassy wells with little lift gas, under tall risers. Here a well's flow can lighten a
+// riser, so the wells prop each other up as often as they hold each other back.
+pub fn deep_water_platform(seed: u64, well_count: Size) -> Platform {
+  var platform = random_platform(seed, well_count, 4), rng = random.new(seed + 77_777)
+  for edit pipeline in platform.pipelines {
+    is_riser = pipeline.into is none or rng.chance(0.5)
+    rise_m = if is_riser { between(edit rng, 300.0, 2000.0) } else { 0.0 }
+    pipeline = Pipeline {
+      ..pipeline,
+      length_m: max(pipeline.length_m / 3.0, rise_m),
+      rise_m,
+      diameter_mm: between(edit rng, 150.0, 400.0),
+    }
+  }
+
+  for edit well in platform.wells {
+    depth_m = between(edit rng, 200.0, 1200.0)
+    well = Well {
+      ..well,
+      depth_m,
+      length_m: none,
+      injection_depth_m: none,
+      reservoir_bar: 0.06 * depth_m + between(edit rng, 40.0, 130.0),
+      gas_oil_ratio: between(edit rng, 100.0, 600.0),
+      water_fraction: FourPlaces.units(rng.between(1000, 8000)),
+      min_injection_sm3d: 0,
+      max_injection_sm3d: 8000,
+    }
+  }
+
+  for edit compressor in platform.compressors {
+    compressor.capacity_sm3d = well_count * rng.between(500, 3000)
+  }
+
+  Platform { ..platform, valve_step_sm3d: 2000, lift_gas_bar: 220.0 }
+}
