@@ -54,3 +54,8 @@ test "a pipe that's far too narrow blocks the flow, and doesn't let it through f
   straw = Pipe { ..pipe(1_000_000.0, 0.0), diameter_m: 0.01 }
   expect straw.inlet_bar(lifted(each(1e5, 1e7, 1e9)), 15.0) == blocked_bar
 }
+
+test "streams that meet keep all of their oil, water and gas" {
+  expect Stream { oil: 1.0, water: 2.0, reservoir_gas: 3.0, lift_gas: 4.0 }.plus(lifted(50.0))
+    == Stream { oil: 301.0, water: 602.0, reservoir_gas: 18_003.0, lift_gas: 54.0 }
+}

@@ -1,4 +1,6 @@
-import ./samples { example_json }
+import random
+import ./plain
+import ./samples { example_json, random_platform }
 
 fn complaint(good: Str, bad: Str) -> Text {
   _ = Network(platform.parse(example_json.replace(good, bad))) catch e { return e.message }
@@ -38,4 +40,19 @@ test "a well's flow pushes back on its own branch, and through the riser on the 
   expect system.throughputs(streams).map(stream => stream.water) == [3400.0, 3400.0, 2200.0, 1200.0]
   expect after[0] == 14.0
   expect after[2] - before[2] > after[3] - before[3] > 0.0
+}
+
+test "each well's back pressure is what a walk down its pipelines gives" (seed: u64) {
+  var described = random_platform(seed, 8, 4), rng = random.new(seed)
+  rng.shuffle(edit described.pipelines)
+  for edit pipeline in described.pipelines { pipeline.temperature_c = F64(rng.between(4, 90)) }
+  network = Network(described)
+  streams = network.models.map(model => model.stream(30_000.0 * rng.float(), 400.0 * rng.float()))
+  for system in network.systems {
+    bars = system.pressures(system.members.map(member => streams[member.well]))
+    for member in system.members {
+      expected = plain.bar_at(described, streams, described.wells[member.well].pipeline)
+      expect bars[member.node].is_near(expected, 1e-6)
+    }
+  }
 }
