@@ -12,6 +12,8 @@ pub data Cutback { stages: List<Plan> }
 
 // The stages end within the gas that's left, and there are none unless the plan takes more.
 pub spec fn is_safe(network: Network, plan: Plan, gas_left: Int, cutback: Cutback) -> Bool {
+  opaque
+
   stages = cutback.stages
   gas = plan.points.sum(point => point.steps) * network.platform.valve_step_sm3d
   descends(network, plan, stages)
@@ -81,7 +83,12 @@ pub fn cutbacks(network: Network, plan: Plan) -> List<Cutback> {
   var found = List<Cutback>()
   for index, lost in compressors {
     invariant found.size == index and every at, cutback in found {
-      is_safe(network, plan, compressors.without(at).sum(other => other.capacity_sm3d), cutback)
+      is_safe(
+        network,
+        plan,
+        network.platform.gas_capacity() - compressors[at].capacity_sm3d,
+        cutback,
+      )
     }
 
     twin = compressors[..index].find_where(other => other.capacity_sm3d == lost.capacity_sm3d)

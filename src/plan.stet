@@ -78,9 +78,39 @@ pub spec fn obeys_rules(network: Network, available_gas: Int, plan: Plan) -> Boo
           and well.min_injection_sm3d < gas <= (well.max_injection_sm3d else gas))
     }
     // Rule 3
-    and is_steady(network, plan)
+    and is_stable(network, plan)
     // Rule 4
     and exact_water(platform, plan) <= platform.water_limit_sm3d * 10_000_000
+}
+
+spec fn is_stable(network: Network, plan: Plan) -> Bool {
+  opaque
+
+  every well, point in plan.points {
+    if point.steps > 0 { comes_back_alone(network, plan, well) }
+  }
+}
+
+// The numbers here are from NOTES.md, and not from the constants that they judge.
+spec fn comes_back_alone(network: Network, plan: Plan, well: Int) -> Bool {
+  network.models.get(well) is some(model) and plan.points.get(well) is some(point) and {
+    gas = F64(point.gas(network.platform))
+    liquid = point.sm3d()
+    slower = model.wellhead_bar(gas, liquid * 0.95)
+    faster = model.wellhead_bar(gas, liquid * 1.05)
+    back = back_bar(network, plan, well, liquid)
+    miss = model.wellhead_bar(gas, liquid) - back
+    spare = slower - back_bar(network, plan, well, liquid * 0.95)
+    short = faster - back_bar(network, plan, well, liquid * 1.05)
+    model.takes_gas(liquid)
+      and miss.abs() <= 0.05
+      // With the back pressure fixed
+      and model.is_self_righting(gas, liquid)
+      and slower > back > faster
+      // With the pipelines' response
+      and spare > miss > short
+      and spare > 0.0 > short
+  }
 }
 
 pub fn is_allowed(network: Network, available_gas: Int, plan: Plan) -> Bool {
@@ -112,7 +142,7 @@ pub fn all_shut(network: Network) -> Plan {
 }
 
 fn is_steady(network: Network, plan: Plan) -> Bool {
-  claim if plan.points.all(point => point.steps == 0) { result }
+  claim result == is_stable(network, plan)
 
   for index, point in plan.points {
     if point.steps > 0 and not holds_steady(network, plan, index) { return false }
@@ -124,20 +154,34 @@ fn is_steady(network: Network, plan: Plan) -> Bool {
 // Whether this open well balances its back pressure, and comes back when its rate is disturbed.
 // A disturbance moves the back pressure too, and in a riser that can be the way that feeds it.
 fn holds_steady(network: Network, plan: Plan, well: Size) -> Bool {
-  system = network.systems[network.system_of[well]]
-  member =
-    system.members.find_where(each => each.well == well) else panic("a well is in its system")
+  claim result == comes_back_alone(network, plan, well)
+
   model = network.models[well]
   gas = F64(plan.points[well].gas(network.platform))
   liquid = plan.points[well].sm3d()
-  var streams = plan.streams(network, system)
-  [slower, steady, faster] = [1.0 - disturbance, 1.0, 1.0 + disturbance].map(factor => {
-    streams[member] = model.stream(gas, liquid * factor)
-    back_bar = system.pressures(streams)[system.members[member].node]
-    model.wellhead_bar(gas, liquid * factor) - back_bar
-  }) else panic("there are three factors")
+  (low, high) = (liquid * (1.0 - disturbance), liquid * (1.0 + disturbance))
+  (slower, faster) = (model.wellhead_bar(gas, low), model.wellhead_bar(gas, high))
+  back = back_bar(network, plan, well, liquid)
+  miss = model.wellhead_bar(gas, liquid) - back
+  spare = slower - back_bar(network, plan, well, low)
+  short = faster - back_bar(network, plan, well, high)
 
-  model.can_hold(gas, liquid) and steady.abs() <= balance_bar and slower > steady > faster
+  // On a flat curve, a slower rate can do better than the planned one and still be short.
+  model.can_hold(gas, liquid)
+    and miss.abs() <= balance_bar
+    and slower > back > faster
+    and spare > miss > short
+    and spare > 0.0 > short
+}
+
+// The pressure that this well would flow against at this rate, if the others kept to the plan.
+fn back_bar(network: Network, plan: Plan, well: Size, liquid: F64) -> F64 {
+  system = network.systems[network.system_of[well]]
+  member =
+    system.members.find_where(each => each.well == well) else panic("a well is in its system")
+  var streams = plan.streams(network, system)
+  streams[member] = network.models[well].stream(streams[member].lift_gas, liquid)
+  system.pressures(streams)[system.members[member].node]
 }
 
 // What each of the system's members sends into it.

@@ -1,3 +1,4 @@
+import ./plain { field_of, tuned_to }
 import ./platform { Pipeline }
 import ./samples { platform_of, tired_well }
 
@@ -100,4 +101,77 @@ test "a well that's steady by itself is refused where its riser would load up" {
   expect low + 1.0 < point.sm3d() < high - 1.0
   expect model.can_hold(1000.0, point.sm3d())
   expect is_allowed(network, 1000, Plan { points: [point] }) == is_stable
+}
+
+// The gas and the water are plentiful, so only a rule about a well can refuse the plan.
+fn is_allowed_on(platform: Platform, plan: Plan) -> Bool {
+  is_allowed(
+    Network(Platform { ..platform, water_limit_sm3d: 1_000_000 }),
+    10_000_000,
+    plan,
+  ) catch _ {
+    panic("its pipelines lead to the separator")
+  }
+}
+
+// With one step of gas, it's steady at a high rate and loads up at a low one.
+fn gassy_well(name: Str, pipeline: Str? = none) -> Well {
+  Well {
+    ..tired_well(name),
+    gas_oil_ratio: 300.0,
+    water_fraction: 0.3,
+    min_injection_sm3d: 0,
+    pipeline,
+  }
+}
+
+fn at_rates(rates: [F64]) -> Plan {
+  Plan {
+    points: rates.map(rate => Point {
+      steps: 1,
+      liters: (rate * 1000.0).to_int_clamped(1, 1 << 40),
+    }),
+  }
+}
+
+test "one unsteady well spoils a plan, wherever it's listed and whatever is shut" {
+  platform = platform_of(["A", "B", "C", "D"].map(name => gassy_well(name)))
+  var plan = at_rates([800.0; 4])
+  spoiled = each(0..4)
+  plan.points[(spoiled + each(1..4)) % 4] = shut
+  expect is_allowed_on(tuned_to(platform, plan), plan)
+
+  plan.points[spoiled].liters = 50_000
+  expect not is_allowed_on(tuned_to(platform, plan), plan)
+}
+
+test "a well's pressure may miss its pipeline's by 0.05 bar, and no more" {
+  plan = at_rates([1500.0])
+  miss_bar = each(-0.051, -0.049, 0.049, 0.051)
+  expect is_allowed_on(tuned_to(platform_of([gassy_well("A")]), plan, miss_bar), plan)
+    == (miss_bar.abs() < 0.05)
+}
+
+test "a well that balances is refused if the lift gas can't get into it" {
+  platform = platform_of([tired_well()])
+  plan = Plan { points: [balanced(Network(platform), 5)] }
+  expect is_allowed_on(platform, plan)
+  expect not is_allowed_on(Platform { ..platform, lift_gas_bar: 90.0 }, plan)
+}
+
+test "a well that only its pipeline's friction keeps from loading up is refused" {
+  narrow = Pipeline { name: "P", length_m: 3000.0, diameter_mm: 40.0, into: none }
+  plan = at_rates([100.0])
+  platform = tuned_to(Platform { ..platform_of([gassy_well("A", "P")]), pipelines: [narrow] }, plan)
+  field = field_of(platform, plan)
+  expect field.surpluses([95.0])[0] > 0.1 and field.surpluses([105.0])[0] < -0.1
+  expect not is_allowed_on(platform, plan)
+}
+
+test "on a flat curve, a slower rate has to leave pressure to spare, and a faster one too little" {
+  // At this rate, 5% changes the wellhead's pressure by less than the 0.05 bar that it may miss by.
+  well = Well { ..gassy_well("A"), depth_m: 1.0, productivity_sm3d_per_bar: 200.0 }
+  plan = at_rates([100.0])
+  miss_bar = each(-0.04, 0.0, 0.04)
+  expect is_allowed_on(tuned_to(platform_of([well]), plan, miss_bar), plan) == (miss_bar == 0.0)
 }

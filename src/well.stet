@@ -80,10 +80,20 @@ pub fn Model.wellhead_bar(self, lift_gas: F64, liquid: F64) -> F64 {
 // a drop in rate has to leave pressure to spare, and a rise has to leave it short. Otherwise the
 // well is on the side of its curve where liquid builds up in the tubing until the flow dies.
 pub fn Model.can_hold(self, lift_gas: F64, liquid: F64) -> Bool {
+  claim result == (@takes_gas(liquid) and @is_self_righting(lift_gas, liquid))
+
   slower = liquid * (1.0 - disturbance)
   faster = liquid * (1.0 + disturbance)
   @valve_bar(liquid) + valve_drop_bar <= @casing_bar
     and @wellhead_bar(lift_gas, slower)
       > @wellhead_bar(lift_gas, liquid)
       > @wellhead_bar(lift_gas, faster)
+}
+
+// These two take their numbers from NOTES.md, and not from the constants that they judge.
+pub spec fn Model.takes_gas(self, liquid: F64) -> Bool { @valve_bar(liquid) + 5.0 <= @casing_bar }
+
+pub spec fn Model.is_self_righting(self, lift_gas: F64, liquid: F64) -> Bool {
+  @wellhead_bar(lift_gas, liquid * 0.95) > @wellhead_bar(lift_gas, liquid)
+    and @wellhead_bar(lift_gas, liquid) > @wellhead_bar(lift_gas, liquid * 1.05)
 }

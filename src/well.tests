@@ -44,3 +44,25 @@ test "a well can't be held where the compressors can't push gas into it" {
   expect model_of(tired_well()).can_hold(50_000.0, 600.0)
   expect not Model(weak, tired_well()).can_hold(50_000.0, 600.0)
 }
+
+test "the casing's pressure at the valve is the compressors', plus the weight of the gas above" {
+  depth_m = each(1000.0, 2500.0)
+  model = model_of(Well { ..tired_well(), injection_depth_m: depth_m })
+
+  // The barometric formula, for gas of 20.3 g/mol at 353 K with a compressibility of 0.86.
+  expected = 180.0 * (0.0203 * 9.80665 * depth_m / (0.86 * 8.314 * 353.15)).exp()
+  expect model.casing_bar.is_near(expected, 1.0)
+}
+
+test "the casing's pressure has to be 5 bar above the tubing's" {
+  // The valve is at the bottom, where 600 Sm3/d leaves 170 bar.
+  casing_bar = each(170.0, 174.9, 175.0)
+  expect Model { ..model_of(tired_well()), casing_bar }.can_hold(50_000.0, 600.0)
+    == (casing_bar == 175.0)
+}
+
+test "a valve above the reservoir has only the pressure that's left at its own depth" {
+  model = model_of(Well { ..tired_well(), water_fraction: 1, injection_depth_m: 2000.0 })
+  column_bar = 1030.0 * 9.80665 * 500.0 / 100_000.0
+  expect model.valve_bar(20.0).is_near(199.0 - column_bar, 0.05)
+}
