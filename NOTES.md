@@ -8,13 +8,14 @@
 ## Rules that must always hold
 1. Gas is allotted in whole valve steps, and never totals more than the compressors can give.
 2. A well is either shut, with no gas and no flow, or gets more than its minimum injection and no more than its maximum.
-3. Every open well is at a stable flowing point: its reservoir supplies what its tubing lifts against the back pressure of all the other wells, and it comes back if its rate is disturbed.
+3. Every open well is at a stable flowing point: its reservoir supplies what its tubing lifts against the back pressure of all the other wells, and it comes back if its rate is disturbed, alone or together with others.
 4. No plan exceeds the water handling limit, and nor does any stage of a cutback.
 5. A cutback only turns valves down, each at most once, and ends within what the remaining compressors can give. Every stage turns a valve, and only the last may turn several.
 6. The plan gives the most oil that the search can find under those rules.
 
 ## Other rules that a user would notice
 - A well counts as stable if its wellhead pressure is within 0.05 bar of its pipeline's, and a rate 5% lower would leave it pressure to spare while one 5% higher would leave it short. That has to hold both with the back pressure fixed and with the pipeline's response to that well.
+- Two or more wells on shared pipelines count as stable together if one more bar of back pressure would slow them so little that no pipeline's pressure rose by another bar. The slopes are taken over 5% each way. A well whose slowing eases a pipeline earns no credit, so on a tree of risers this can refuse a plan that's just stable.
 - Lift gas gets into a well only if the casing's pressure at the valve is at least 5 bar above the tubing's. Otherwise that setting isn't used.
 - A well that would give less than 0.1 Sm3/d of liquid doesn't count as flowing.
 - Gas is left unused if more of it would add no oil.

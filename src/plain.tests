@@ -87,3 +87,59 @@ pub fn tuned_to(take platform: Platform, plan: Plan, miss_bar: F64 = 0.0) -> Pla
 
   platform
 }
+
+// For each of these wells, how much pressure each of them loses as that one speeds up.
+fn Field.stiffness(self, rates: [F64], wells: [Size]) -> List<List<F64>> {
+  before = @surpluses(rates)
+  wells.map(moved => {
+    var faster = copy rates
+    faster[moved] *= 1.0001
+    after = @surpluses(faster)
+    wells.map(well => (before[well] - after[well]) / (faster[moved] - rates[moved]))
+  })
+}
+
+fn Field.open_wells(self) -> List<Size> {
+  List.filled_by(@gas.size, well => Size(well)).filter(well => @gas[well] > 0.0)
+}
+
+// Of the rows and columns that are listed, by expanding along the first row.
+fn determinant(matrix: [List<F64>], rows: [Size], columns: [Size]) -> F64 {
+  if rows.is_empty() { return 1.0 }
+  var total = 0.0
+  for at, column in columns {
+    minor = determinant(matrix, rows[1..], columns.filter(other => other != column))
+    total += matrix[rows[0]][column] * if at % 2 == 0 { minor } else { -minor }
+  }
+
+  total
+}
+
+// Whether some group of wells has a small disturbance that grows, if the rest are slow to react.
+// This tries every group. One whose stiffness has a negative determinant has such a disturbance.
+pub fn Field.can_run_away(self, rates: [F64]) -> Bool {
+  matrix = @stiffness(rates, @open_wells())
+  for mask in 1..(1 << matrix.size) {
+    group = List.filled_by(matrix.size, at => Size(at)).filter(at => ((mask >> at) & 1) == 1)
+    if determinant(matrix, group, group) <= 0.0 { return true }
+  }
+
+  false
+}
+
+// Multiplies every rate by `factor`, and then lets each well speed up while it has pressure to
+// spare and slow down while it's short. Returns where the rates end up.
+pub fn Field.after_disturbance(self, planned: [F64], factor: F64) -> List<F64> {
+  wells = @open_wells()
+  matrix = @stiffness(planned, wells)
+  var rates = planned.map(rate => rate * factor)
+  for _ in 0..200 {
+    surpluses = @surpluses(rates)
+    for at, well in wells {
+      inertia = 2.0 * matrix.sum(column => column[at].abs())  // enough not to overshoot
+      rates[well] = max(rates[well] + surpluses[well] / inertia, 0.0)
+    }
+  }
+
+  rates
+}

@@ -2,6 +2,7 @@
 //
 // The check here works from the wells' and pipes' own equations. It doesn't use the curves or the
 // solver that proposed the plan, so a slip in those can cost oil but can't break a rule.
+import ./feedback { come_back_together, hold_together }
 import ./flow { Stream }
 import ./network { Network, System }
 import ./platform { Platform, Well }
@@ -86,9 +87,9 @@ pub spec fn obeys_rules(network: Network, available_gas: Int, plan: Plan) -> Boo
 spec fn is_stable(network: Network, plan: Plan) -> Bool {
   opaque
 
-  every well, point in plan.points {
+  (every well, point in plan.points {
     if point.steps > 0 { comes_back_alone(network, plan, well) }
-  }
+  }) and every system in network.systems { come_back_together(network, plan, system) }
 }
 
 // The numbers here are from NOTES.md, and not from the constants that they judge.
@@ -148,7 +149,7 @@ fn is_steady(network: Network, plan: Plan) -> Bool {
     if point.steps > 0 and not holds_steady(network, plan, index) { return false }
   }
 
-  true
+  network.systems.all(system => hold_together(network, plan, system))
 }
 
 // Whether this open well balances its back pressure, and comes back when its rate is disturbed.

@@ -1,6 +1,8 @@
 import ./balance { Curves, Setting, balance }
+import ./cutback { cutbacks }
+import ./plain { field_of, rates_of }
 import ./platform { Platform, Well }
-import ./samples { platform_of, random_platform, tired_well }
+import ./samples { deep_water_platform, platform_of, random_platform, tired_well }
 
 fn best_steps(platform: Platform) -> List<Size> {
   best_plan(Network(platform)).points.map(point => point.steps)
@@ -76,4 +78,20 @@ test "with half the gas, it finds as much oil as trying every way to turn valves
   gas = plan.gas(network.platform) / 2
   expect best_reduction(network, plan, gas).oil(network.platform)
     == most_oil(network, gas, plan.points.map(point => point.steps))
+}
+
+test "in each plan and stage, the wells come back when they're all disturbed at once" {
+  set_time_limit(120s)
+  seed = u64(each(0..12))
+  network = Network(each(random_platform(seed, 4, 4), deep_water_platform(seed, 4)))
+  best = best_plan(network)
+  for plan in [best] + cutbacks(network, best).flat_map(cutback => copy cutback.stages) {
+    (field, planned) = (field_of(network.platform, plan), rates_of(plan))
+    expect not field.can_run_away(planned)
+    for factor in [0.95, 1.05] {
+      for well, rate in field.after_disturbance(planned, factor) {
+        expect rate.is_near(planned[well], 0.01 * planned[well])
+      }
+    }
+  }
 }
