@@ -25,22 +25,27 @@ pub spec fn is_safe(network: Network, plan: Plan, gas_left: Int, cutback: Cutbac
     }
 }
 
-// Every stage obeys the rules, and turns down some valve that no earlier stage has turned.
+// Every stage obeys the rules, and is reached by turning valves down.
 spec fn descends(network: Network, plan: Plan, stages: [Plan]) -> Bool {
+  turns_down(plan, stages)
+    and every stage in stages { obeys_rules(network, network.platform.gas_capacity(), stage) }
+}
+
+// Every stage turns down some valve that no earlier stage has turned, and opens none.
+pub spec fn turns_down(plan: Plan, stages: [Plan]) -> Bool {
   every index, stage in stages {
     before = before_stage(plan, stages, index)
-    obeys_rules(network, network.platform.gas_capacity(), stage)
-      and opens_nothing(before, stage)
+    opens_nothing(before, stage)
       and closes_something(before, stage)
       and turns_none_again(plan, before, stage)
   }
 }
 
-spec fn before_stage(plan: Plan, stages: [Plan], index: Int) -> Plan {
+pub spec fn before_stage(plan: Plan, stages: [Plan], index: Int) -> Plan {
   stages.get(index - 1) else plan
 }
 
-spec fn steps_at(plan: Plan, well: Int) -> Int { plan.points.get(well)?.steps else 0 }
+pub spec fn steps_at(plan: Plan, well: Int) -> Int { plan.points.get(well)?.steps else 0 }
 
 spec fn opens_nothing(before: Plan, after: Plan) -> Bool {
   before.points.size == after.points.size

@@ -1,10 +1,11 @@
 // Writes a plan as tables for the people who will set the valves.
 import printf
 import unicode
-import ./cutback { Cutback, covers_every_loss }
+import ./cutback { Cutback, covers_every_loss, steps_at, turns_down }
+import ./cuts { Cut, cuts_of, lists_the_cuts }
 import ./network { Network }
 import ./plan { Plan, obeys_rules, units_per_sm3 }
-import ./platform { Compressor, Platform }
+import ./platform { Compressor, Platform, Well }
 import ./reasons { why_shut }
 
 pub fn report(network: Network, plan: Plan, cutbacks: [Cutback]) -> Text {
@@ -34,6 +35,15 @@ fn totals(network: Network, plan: Plan) -> Text {
 }
 
 fn valve_settings(network: Network, plan: Plan) -> Text {
+  // Below the titles, there's a row for each well and no other.
+  claim any table_of(rows, _) returned text {
+    result.ends_with(text)
+      and rows.size == network.platform.wells.size + 1
+      and every index, well in network.platform.wells {
+        shows_valve(network.platform, well, steps_at(plan, index), rows[index + 1])
+      }
+  }
+
   platform = network.platform
   var wellheads = List.filled(platform.wells.size, 0.0)
   for system in network.systems {
@@ -43,6 +53,10 @@ fn valve_settings(network: Network, plan: Plan) -> Text {
 
   var rows: List<List<Text>> = [["Well", "Steps", "Gas", "Oil", "Water", "Wellhead", "Bottom"]]
   for index, well in platform.wells {
+    invariant rows.size == index + 1 and every done in 0..index {
+      shows_valve(platform, platform.wells[done], steps_at(plan, done), rows[done + 1])
+    }
+
     point = plan.points[index]
     rows.push(
       if point.steps == 0 {
@@ -62,6 +76,15 @@ fn valve_settings(network: Network, plan: Plan) -> Text {
   }
 
   "Valve settings (rates in Sm3/d, pressures in bar)\n" + table_of(rows, 6)
+}
+
+spec fn shows_valve(platform: Platform, well: Well, steps: Int, row: [Text]) -> Bool {
+  row.size >= 2
+    and row[0] == well.name
+    and shows_steps(steps, row[1])
+    and if steps > 0 {
+      row.size > 2 and row[2] == decimal_with_commas(steps * platform.valve_step_sm3d)
+    }
 }
 
 fn shut_wells(network: Network, plan: Plan) -> Text {
@@ -96,33 +119,69 @@ fn pipelines(network: Network, plan: Plan) -> Text {
 }
 
 fn cutback_order(platform: Platform, plan: Plan, lost: Compressor, cutback: Cutback) -> Text {
+  proved require plan.points.size == platform.wells.size, turns_down(plan, cutback.stages)
+
+  // It's the cutback for the compressor that the heading names.
+  proved require (cutback.stages.last() else plan).points.sum(point => point.steps)
+      * platform.valve_step_sm3d
+    <= platform.gas_capacity() - lost.capacity_sm3d
+
   gas_left = (platform.gas_capacity() - lost.capacity_sm3d).with_commas()
   heading = "If {printf.replace_control_chars(lost.name)} is lost, {gas_left} Sm3/d of gas is left."
   if cutback.stages.is_empty() { return "{heading} That's enough, so cut nothing.\n" }
 
-  var rows: List<List<Text>> = [
-    ["Well", "Order", "From", "To", "Total gas", "Total oil", "Total water"],
-  ]
-  for number, stage in cutback.stages {
-    before = if number == 0 { plan } else { cutback.stages[number - 1] }
-    for index, well in platform.wells {
-      (from, to) = (before.points[index].steps, stage.points[index].steps)
-      if from == to { continue }
-      rows.push([well.name, "{number + 1}", "{from}", if to == 0 { "shut" } else { "{to}" }])
-    }
-
-    edit last = rows[rows.size - 1]
-    last.push(stage.gas(platform).with_commas())
-    last.push(volume(stage.oil(platform)))
-    last.push(volume(stage.water(platform)))
-  }
-
-  var text = "{heading} Cut back in this order:\n" + table_of(rows, 6)
-  if rows.size - 1 > cutback.stages.size {
+  cuts = cuts_of(plan, cutback.stages)
+  var text = "{heading} Cut back in this order:\n" + cut_table(platform, plan, cutback.stages, cuts)
+  if cuts.size > cutback.stages.size {
     text += "Make cuts with the same number together, as none of them is safe alone.\n"
   }
 
   text
+}
+
+fn cut_table(platform: Platform, plan: Plan, stages: [Plan], cuts: [Cut]) -> Text {
+  proved require lists_the_cuts(plan, stages, cuts)
+
+  // Below the titles, there's a row for each cut and no other.
+  claim any table_of(rows, _) returned text {
+    result == text
+      and rows.size == cuts.size + 1
+      and every at, cut in cuts { shows_cut(platform, cut, rows[at + 1]) }
+  }
+
+  var rows: List<List<Text>> = [
+    ["Well", "Order", "From", "To", "Total gas", "Total oil", "Total water"],
+  ]
+  for at, cut in cuts {
+    invariant rows.size == at + 1
+      and every done in 0..at { shows_cut(platform, cuts[done], rows[done + 1]) }
+
+    to = if cut.to == 0 { "shut" } else { "{cut.to}" }
+    var row: List<Text> = [platform.wells[cut.well].name, "{cut.stage + 1}", "{cut.from}", to]
+    if cuts.get(at + 1)?.stage != cut.stage {
+      stage = stages[cut.stage]
+      row.push(stage.gas(platform).with_commas())
+      row.push(volume(stage.oil(platform)))
+      row.push(volume(stage.water(platform)))
+    }
+
+    rows.push(row)
+  }
+
+  table_of(rows, 6)
+}
+
+spec fn shows_cut(platform: Platform, cut: Cut, row: [Text]) -> Bool {
+  row.size >= 4
+    and platform.wells.get(cut.well) is some(well)
+    and row[0] == well.name
+    and row[1] == signed_decimal(cut.stage + 1)
+    and row[2] == signed_decimal(cut.from)
+    and shows_steps(cut.to, row[3])
+}
+
+spec fn shows_steps(steps: Int, cell: Text) -> Bool {
+  if steps == 0 { cell == "shut" } else { cell == signed_decimal(steps) }
 }
 
 // A table with a name and then this many numbers in each row.
