@@ -17,7 +17,8 @@ data Options {
 
 Options is cli.Cli { file as "FILE" }
 
-fn answer(source: [u8]) -> Text {
+// It can read no clock and draw no random number, so a file always gives the same plan.
+fn answer(source: [u8]) -> Text uses nothing {
   network = Network(platform.parse(source))
   plan = search.best_plan(network)
   report(network, plan, cutback.cutbacks(network, plan))

@@ -1,5 +1,10 @@
 // These tests run the real main on a simulated machine.
+import json
+import random
 import server/scenarios { CommandResult, run_command }
+import ./platform { Compressor, Platform }
+import ./printout { expect_true_to }
+import ./samples { deep_water_platform, random_platform }
 
 const example: Str = embed "../examples/platform.json"
 const example_report: Str = embed "../examples/platform.out"
@@ -25,4 +30,36 @@ test "a mistake in the file exits with 1, and a wrong command with 2" with scena
     expect run_command("").exit_code == 2
     expect run_command("--help").stdout.contains("usage")
   })
+}
+
+test "the example's report reads back true" {
+  expect expect_true_to(platform.parse(example), example_report) == 10
+}
+
+// It has one to four compressors, of which some are alike or idle, and some valves with no maximum.
+fn varied(take drawn: Platform, seed: u64) -> Platform {
+  var rng = random.new(seed)
+  share = drawn.gas_capacity() / 4
+  drawn.compressors.clear()
+  for number in 1..=rng.between(1, 4) {
+    drawn.compressors.push(Compressor { name: "K{number}", capacity_sm3d: share * rng.below(4) })
+  }
+
+  for edit well in drawn.wells {
+    if rng.chance(0.2) { well.max_injection_sm3d = none }
+  }
+
+  drawn
+}
+
+test "on drawn platforms, an operator who follows the printed tables keeps every rule" (seed: u64) {
+  set_time_limit(120s)
+  drawn = varied(each(random_platform(seed, 4, 4), deep_water_platform(seed, 4)), seed)
+  _ = expect_true_to(drawn, answer(json.encode(drawn)))
+}
+
+test "the tables are true where one cut would kill a neighbor" {
+  set_time_limit(120s)
+  drawn = deep_water_platform(u64(each(58, 170, 253, 345, 593, 672)), 5)
+  expect expect_true_to(drawn, answer(json.encode(drawn))) >= 2
 }

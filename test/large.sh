@@ -40,8 +40,11 @@ tr -d , < report | awk '
   }
   section == "cutback" && /^W[0-9]/ {
     need($3 == steps[$1] && ($4 == "shut" || $4 < $3), "this is not a cut from the plan")
+    need(!cut[lost, $1]++, "this valve is turned twice")
+    need($4 == "shut" || $4 * 5000 > 20000, "this cut goes below the minimum")
     need($7 <= 11000, "a stage has too much water")
     freed[lost] += ($3 - $4) * 5000
+    need(NF == 4 || (NF == 7 && $5 == gas - freed[lost]), "the total is not what the cuts leave")
   }
   END {
     need(open >= 20 && gas > 2300000 && total_water > 10900, "the plan leaves its limits unused")
