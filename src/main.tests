@@ -2,9 +2,9 @@
 import json
 import random
 import server/scenarios { CommandResult, run_command }
-import ./platform { Compressor, Platform }
+import ./platform { Compressor, Fluid, Pipeline, Platform, Well }
 import ./printout { expect_true_to }
-import ./samples { deep_water_platform, random_platform }
+import ./samples { deep_water_platform, platform_of, random_platform, tired_well }
 
 const example: Str = embed "../examples/platform.json"
 const example_report: Str = embed "../examples/platform.out"
@@ -62,4 +62,28 @@ test "the tables are true where one cut would kill a neighbor" {
   set_time_limit(120s)
   drawn = deep_water_platform(u64(each(58, 170, 253, 345, 593, 672)), 5)
   expect expect_true_to(drawn, answer(json.encode(drawn))) >= 2
+}
+
+test "any well and pipeline that a file may describe get a true report" (
+  well: Well,
+  pipeline: Pipeline,
+  fluid: Fluid,
+  separator_bar: platform.Bar,
+  lift_gas_bar: platform.Bar,
+  valve_step_sm3d: platform.StepSize,
+) {
+  set_time_limit(120s)
+  odd = Well { ..well, name: "Odd", min_injection_sm3d: 0, max_injection_sm3d: none, pipeline: "P" }
+  capacity_sm3d = platform.DailyRate(min(3 * valve_step_sm3d, 1_000_000_000))
+  drawn = Platform {
+    ..platform_of([odd, Well { ..odd, name: "Twin" }, Well { ..tired_well(), pipeline: "P" }]),
+    separator_bar,
+    lift_gas_bar,
+    valve_step_sm3d,
+    fluid,
+    compressors: ["K1", "K2"].map(name => Compressor { name, capacity_sm3d }),
+    pipelines: [Pipeline { ..pipeline, name: "P", into: none }],
+  }
+
+  expect expect_true_to(drawn, answer(json.encode(drawn))) <= 6
 }
