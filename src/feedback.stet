@@ -41,20 +41,24 @@ fn loop_gains(network: Network, plan: Plan, system: System, factor: F64) -> List
     if point.steps == 0 { continue }
     model = network.models[member.well]
     (gas, liquid) = (streams[at].lift_gas, point.sm3d())
-    cause_bar = model.wellhead_bar(gas, liquid * factor) - model.wellhead_bar(gas, liquid)
     change = model.stream(0.0, liquid * (factor - 1.0))
     var node = member.node
     while node > 0 {
       line = system.lines[node - 1]
       effect_bar =
         line.pipe.inlet_bar(carried[node].plus(change), bars[line.outlet_node]) - bars[node]
-      gains[node] += max(effect_bar / cause_bar, 0.0)
+      if (effect_bar > 0.0) == (factor < 1.0) {  // The pressure moves against the rate.
+        cause_bar = model.wellhead_bar(gas, liquid * factor) - model.wellhead_bar(gas, liquid)
+        gains[node] += effect_bar / cause_bar
+      }
+
       node = line.outlet_node
     }
   }
 
   // A rise downstream is passed up each line, and grows in a riser, whose gas it compresses.
   for index, line in system.lines {
+    if gains[line.outlet_node] == 0.0 { continue }
     nudged_bar = line.pipe.inlet_bar(carried[index + 1], bars[line.outlet_node] + nudge_bar)
     gains[index + 1] += gains[line.outlet_node] * (nudged_bar - bars[index + 1]) / nudge_bar
   }

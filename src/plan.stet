@@ -163,13 +163,15 @@ fn holds_steady(network: Network, plan: Plan, well: Size) -> Bool {
   (low, high) = (liquid * (1.0 - disturbance), liquid * (1.0 + disturbance))
   (slower, faster) = (model.wellhead_bar(gas, low), model.wellhead_bar(gas, high))
   back = back_bar(network, plan, well, liquid)
-  miss = model.wellhead_bar(gas, liquid) - back
+  steady = model.wellhead_bar(gas, liquid)
+  miss = steady - back
   spare = slower - back_bar(network, plan, well, low)
   short = faster - back_bar(network, plan, well, high)
 
   // On a flat curve, a slower rate can do better than the planned one and still be short.
-  model.can_hold(gas, liquid)
+  model.lets_gas_in(liquid)
     and miss.abs() <= balance_bar
+    and slower > steady > faster
     and slower > back > faster
     and spare > miss > short
     and spare > 0.0 > short

@@ -84,10 +84,14 @@ pub fn Model.can_hold(self, lift_gas: F64, liquid: F64) -> Bool {
 
   slower = liquid * (1.0 - disturbance)
   faster = liquid * (1.0 + disturbance)
-  @valve_bar(liquid) + valve_drop_bar <= @casing_bar
+  @lets_gas_in(liquid)
     and @wellhead_bar(lift_gas, slower)
       > @wellhead_bar(lift_gas, liquid)
       > @wellhead_bar(lift_gas, faster)
+}
+
+pub fn Model.lets_gas_in(self, liquid: F64) -> Bool {
+  @valve_bar(liquid) + valve_drop_bar <= @casing_bar
 }
 
 // These two take their numbers from NOTES.md, and not from the constants that they judge.
