@@ -12,6 +12,11 @@ test "like wells get like shares" {
   expect best_steps(platform_of([tired_well("A"), tired_well("B")])) == [10, 10]
 }
 
+test "a valve with no maximum may take all of the compressors' gas" {
+  well = Well { ..tired_well(), tubing_mm: 150.0, max_injection_sm3d: none }
+  expect best_steps(platform_of([well])) == [20]
+}
+
 test "gas is left over when more would only add friction" {
   [steps] = best_steps(platform_of([Well { ..tired_well(), tubing_mm: 50.0 }])) else panic("a well")
   expect 2 <= steps < 10
@@ -19,6 +24,12 @@ test "gas is left over when more would only add friction" {
 
 test "a well that gives only water stays shut" {
   expect best_steps(platform_of([Well { ..tired_well(), water_fraction: 1 }])) == [0]
+}
+
+test "a well that would give less than 0.1 Sm3/d stays shut" {
+  well = Well { ..tired_well(), reservoir_bar: 180.0, productivity_sm3d_per_bar: 0.002 }
+  expect 100 <= best_plan(Network(platform_of([well]))).points[0].liters < 200
+  expect best_steps(platform_of([Well { ..well, productivity_sm3d_per_bar: 0.001 }])) == [0]
 }
 
 test "with no gas, no water handling or no wells, nothing flows" {
