@@ -1,6 +1,6 @@
 import random
 import ./plain { field_of, rates_of, tuned_to }
-import ./plan { Point, is_allowed }
+import ./plan { Point, is_allowed, shut }
 import ./platform { Pipeline, Platform, Well }
 import ./samples { platform_of, tired_well }
 
@@ -28,6 +28,7 @@ fn balanced_at(take wells: List<Well>, take pipelines: List<Pipeline>, plan: Pla
 fn is_each_steady_alone(platform: Platform, plan: Plan) -> Bool {
   field = field_of(platform, plan)
   for well, planned in rates_of(plan) {
+    if planned == 0.0 { continue }
     for factor in [0.95, 1.05] {
       var rates = rates_of(plan)
       rates[well] = planned * factor
@@ -68,6 +69,10 @@ fn drawn_balance(seed: Int, is_one_riser: Bool) -> (Network, Plan) {
     points.push(Point { steps: 1, liters: rng.between(20_000, 120_000) })
   }
 
+  // A shut well may be listed anywhere, and changes nothing.
+  at = rng.below(wells.size + 1)
+  wells.insert(at, gassy_well("Shut", 1.0, "P0"))
+  points.insert(at, shut)
   plan = Plan { points }
   (balanced_at(wells, pipelines, plan), plan)
 }

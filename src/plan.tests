@@ -162,7 +162,14 @@ test "a well that balances is refused if the lift gas can't get into it" {
 test "a well that only its pipeline's friction keeps from loading up is refused" {
   narrow = Pipeline { name: "P", length_m: 3000.0, diameter_mm: 40.0, into: none }
   plan = at_rates([100.0])
-  platform = tuned_to(Platform { ..platform_of([gassy_well("A", "P")]), pipelines: [narrow] }, plan)
+  piped = Platform {
+    ..platform_of([gassy_well("A", "P")]),
+    pipelines: [narrow],
+    lift_gas_bar: 400.0,
+  }
+
+  platform = tuned_to(piped, plan)
+  expect Network(platform).models[0].lets_gas_in(100.0)
   field = field_of(platform, plan)
   expect field.surpluses([95.0])[0] > 0.1 and field.surpluses([105.0])[0] < -0.1
   expect not is_allowed_on(platform, plan)
