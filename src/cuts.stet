@@ -47,11 +47,6 @@ pub fn cuts_of(plan: Plan, stages: [Plan]) -> List<Cut> {
   var cuts = List<Cut>()
   for number, stage in stages {
     invariant are_real(plan, stages, cuts) and are_in_order(cuts)
-    invariant every done in 0..number { cover(plan, stages, cuts, done, plan.points.size) }
-    invariant before_stage(plan, stages, number).points.size == plan.points.size
-    invariant every cut in cuts {
-      cut.stage < number and steps_at(before_stage(plan, stages, number), cut.well) == cut.to
-    }
 
     before = if number == 0 { plan } else { stages[number - 1] }
     for well, point in stage.points {

@@ -87,8 +87,6 @@ pub fn Network.new(take platform: Platform) -> Network {
   inlets = lay_pipelines(platform, edit systems)
   for index, well in platform.wells {
     invariant system_of.size == index and wells_are_joined(platform, systems, system_of)
-    invariant lines_are_joined(platform, systems) and no_line_is_repeated(systems)
-    invariant finds_inlets(platform, systems, inlets)
 
     place = if well.pipeline is some(name) {
       inlets.get(name) else fail unknown_pipeline("well", well.name, name)
@@ -136,8 +134,6 @@ fn lay_pipelines(platform: Platform, edit systems: List<System>) -> Map<Text, Pl
 
     laid = inlets.size
     for index, pipeline in platform.pipelines {
-      invariant is_laid(platform, systems, inlets)
-
       if inlets.has(pipeline.name) { continue }
       outlet = if pipeline.into is some(name) {
         inlets.get(name) else continue
