@@ -4,6 +4,7 @@
 - **Is a well's minimum injection itself allowed?** The spec says "above", so it isn't: a well with a minimum of 20,000 Sm3/d and steps of 5,000 gets 25,000 or more. A well with no gas is therefore always shut, even one that could flow by itself.
 - **May a cutback open a valve?** Here it may not, though opening one could sometimes save more oil. To plan afresh for a long outage, take the compressor out of the file.
 - **Are there production chokes?** The spec names none, so water is held down only by giving wells less gas or shutting them.
+- **Should names that only look alike be refused?** Only exact repeats are. So wells named "A-1" and "A-1 " are both accepted, and can't be told apart in the printed tables.
 
 ## Rules that must always hold
 1. Gas is allotted in whole valve steps, and never totals more than the compressors can give.

@@ -68,19 +68,40 @@ sonic flow or slugging in a riser. Set each well's minimum injection high enough
 heading.
 
 ## What's proved, and what's only tested
-The search puts each plan that it considers through a check, and drops any that fails. It's proved
-that the plan and the cutbacks that are handed to the report have passed that check, and so:
-- Gas is in whole valve steps, and the total is within the compressors' capacity.
+The search puts each plan that it considers through a check, and drops any that fails. So the rules
+for a plan are checked on every run. It's proved that the check is just those rules, and that the
+plan and every stage of a cutback have passed it:
+- Gas is in whole valve steps, and the total is within the sum of the compressors' capacities.
 - Each well is either shut, with no gas and no flow, or flows with more gas than its minimum and no
   more than its maximum.
-- The water, at the rates that the model gives, is within the limit.
-- There's a cutback for each compressor. Every stage meets the three rules above, none opens a valve
-  further, and it ends within what the other compressors can give.
+- The water, at the planned rates, is within the limit.
+- Each open well is at a **stable flowing point**, by the model's pressures. It's within 0.05 bar of
+  its back pressure. It has pressure to spare at 5% less flow and is short at 5% more, whether or
+  not the pipelines respond. The casing is at least 5 bar above the tubing at its valve.
+- Where open wells share pipelines, the feedback that's worked out for each pipeline is less than 1.
 
-That each open well is at a **stable flowing point** is part of the same check, so it's checked on
-every plan and stage. That this part judges stability rightly is only tested, as is the physics,
-against textbook cases. Reading the file, adding up the compressors and printing the tables are only
-tested too.
+These are proved too:
+- There's a cutback for each compressor, which ends within what the others can give. It's empty just
+  when they're enough. Each stage turns a valve down and opens none, no valve is turned twice, and
+  only the last stage turns several.
+- A cutback's table has a row for each turn of a valve and no other, stage by stage, with the right
+  well, order, and steps from and to. The table of valve settings has each well's steps and gas.
+- Each well and pipeline is joined, just once, to the pipeline that it names.
+
+**Where the proofs stop.** They cover the runs that finish, and don't rule out a crash. These jobs
+are only tested:
+- The pressures in a tubing, a casing and a pipeline, against textbook cases, and the back pressure
+  at each well, against a plain walk down the pipelines. The proofs take these as given.
+- Working out the feedback, and that keeping it below 1 brings the wells back when they're disturbed
+  together. The tests try every group of wells on small platforms, and follow the rates in time from
+  5% above and below. It's a test of slopes, so it says nothing of a large upset, or of the moments
+  while a valve is being turned.
+- That the cheapest safe cut goes first, and that cuts go together only if none is safe alone.
+- Reading the file, laying the rows out as text, the report's other figures, and why a well is shut.
+  A test reads the printed settings and cutbacks back on drawn platforms, follows them as an operator
+  would, and checks the rules again at every stage.
+
+The model is solved only to within that 0.05 bar, so leave a margin in the water limit.
 
 **That the plan has the most oil is only tested,** and isn't guaranteed. The tests compare the search
 with trying every combination, on small platforms. In a trial of 1,000 random platforms with five
