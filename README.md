@@ -86,7 +86,8 @@ These are proved too:
   only the last stage turns several.
 - A cutback's table has a row for each turn of a valve and no other, stage by stage, with the right
   well, order, and steps from and to. The table of valve settings has each well's steps and gas.
-- Each well and pipeline is joined, just once, to the pipeline that it names.
+- Each well, and each pipeline on its way to the separator, is joined just once to the pipeline that
+  it names.
 
 **Where the proofs stop.** They cover the runs that finish, and don't rule out a crash. These jobs
 are only tested:
