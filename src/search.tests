@@ -32,6 +32,15 @@ test "a well that would give less than 0.1 Sm3/d stays shut" {
   expect best_steps(platform_of([Well { ..well, productivity_sm3d_per_bar: 0.001 }])) == [0]
 }
 
+test "a gassy well gives no less when the separator's pressure is lowered" {
+  well = Well { ..tired_well(), reservoir_bar: 280.0, gas_oil_ratio: 400.0, water_fraction: 0.3 }
+  [high, low] = [5.0, 2.0].map(separator_bar => {
+    best_plan(Network(Platform { ..platform_of([well]), separator_bar })).points[0].liters
+  }) else panic("two plans")
+
+  expect low >= high > 1_000_000
+}
+
 test "with no gas, no water handling or no wells, nothing flows" {
   platform = platform_of([tired_well()])
   expect best_steps(Platform { ..platform, compressors: [] }) == [0]
