@@ -1,3 +1,4 @@
+import random
 import ./platform { Fluid }
 
 fn pipe(length_m: F64, rise_m: F64, fluid: Fluid = Fluid {}) -> Pipe {
@@ -44,6 +45,43 @@ test "a few segments do nearly as well as thousands, in either direction" {
   exact = tubing.march(stream, 15.0, outlet, 2000) else panic("it flows")
   expect tubing.inlet_bar(stream, 15.0).is_near(exact, 0.1)
   expect tubing.outlet_bar(stream, exact).is_near(15.0, 0.1)
+}
+
+// From a trickle to more than the pipe can carry, into anything from 1 to 30 bar.
+test "on drawn pipes, a few segments do nearly as well as hundreds" {
+  var rng = random.new(u64(each(0..400)))
+  length_m = F64(rng.between(100, 5000))
+  rise_m = length_m * F64(rng.below(3)) / 2.0
+  drawn = Pipe { ..pipe(length_m, rise_m), diameter_m: 0.05 + 0.25 * rng.float() }
+  liquid = 10.0 * F64(500).pow(rng.float())
+  stream = Stream {
+    oil: 0.3 * liquid,
+    water: 0.7 * liquid,
+    reservoir_gas: 100.0 * liquid * rng.float(),
+    lift_gas: 1000.0 * F64(300).pow(rng.float()),
+  }
+
+  outlet_bar = F64(30).pow(rng.float())
+  exact = drawn.march(stream, outlet_bar, outlet, 500) else F64.infinity()
+  if exact > 500.0 { return }  // No reservoir pushes that hard.
+  expect drawn.inlet_bar(stream, outlet_bar).is_near(exact, 0.001 * exact)
+
+  // Downstream an error grows, so this allows for it at the inlet.
+  expect drawn.outlet_bar(stream, 0.999 * exact) < outlet_bar
+  expect drawn.outlet_bar(stream, 1.001 * exact) > outlet_bar
+}
+
+test "as the inlet's pressure falls, the outlet's passes through every pressure down to 1 bar" {
+  tubing = pipe(2500.0, each(0.0, 2500.0))
+  stream = lifted(each(20_000.0, 150_000.0, 600_000.0))
+  outlet_bar = each(1.0, 1.5, 2.0, 4.0)
+  var low = 1.0, high = 1000.0
+  for _ in 0..50 {
+    middle = (low + high) / 2.0
+    if tubing.outlet_bar(stream, middle) < outlet_bar { low = middle } else { high = middle }
+  }
+
+  expect tubing.outlet_bar(stream, high).is_near(outlet_bar, 1e-6)
 }
 
 test "nothing is left of a pressure that can't lift the column" {
