@@ -11,12 +11,16 @@ const gas_viscosity_cp = 0.015
 const seconds_per_day = 86_400.0
 const pascals_per_bar = 100_000.0
 const blocked_bar = 10_000.0  // far more than any reservoir can push against
+const spent_bar = 0.1         // far less than any separator holds
 const outlet = 0.0
 const inlet = 1.0
 
 // An error grows on the way downstream, and shrinks on the way upstream.
 const downstream_segments = 8
 const upstream_segments = 5
+
+// A step is cut short if it would change the pressure by more than this part of itself.
+const steepest_change = 1.0 / 3.0
 
 // Daily rates in Sm3. Only the reservoir's own gas dissolves in the oil.
 pub data Stream { oil: F64 = 0.0, water: F64 = 0.0, reservoir_gas: F64 = 0.0, lift_gas: F64 = 0.0 }
@@ -40,27 +44,41 @@ pub fn Pipe.outlet_bar(self, stream: Stream, inlet_bar: F64) -> F64 {
 // The pressure that it takes at the inlet to deliver the stream to the outlet. On a pipe that's far
 // too narrow for the stream the sums run away, and then it's `blocked_bar`.
 pub fn Pipe.inlet_bar(self, stream: Stream, outlet_bar: F64) -> F64 {
-  min(@march(stream, outlet_bar, outlet, upstream_segments) else blocked_bar, blocked_bar)
+  @march(stream, outlet_bar, outlet, upstream_segments) else blocked_bar
 }
 
-// Follows the pressure from one end to the other by Runge-Kutta steps. A position runs from 0 at
-// the outlet to 1 at the inlet, and its square is the part of the length. That makes the steps
-// shortest near the outlet, where expanding gas changes the gradient fastest.
+// Follows the pressure from one end to the other by at least `count` Runge-Kutta steps. A position
+// runs from 0 at the outlet to 1 at the inlet, and its square is the part of the length. That makes
+// the steps shortest near the outlet, where expanding gas changes the gradient fastest.
+//
+// A step's length changes smoothly with the pressure, so the answer has no jumps for a solver to
+// fall into.
 fn Pipe.march(self, stream: Stream, start_bar: F64, start: F64, count: Int) -> F64? {
   friction = @friction_factor(stream)
-  step = (1.0 - 2.0 * start) / F64(count)
-  half = step / 2.0
-  var bar = start_bar
-  for segment in 0..count {
-    at = start + step * F64(segment)
-    k1 = try @slope(stream, friction, at, bar)
+  (end, longest) = (1.0 - start, 1.0 / F64(count))
+  var bar = start_bar, at = start
+  while spent_bar < bar < blocked_bar {
+    if at == end { return bar }
+    loss = @loss_bar(stream, friction, bar)
+    reach = steepest_change * bar / loss  // as a part of the length
+    next = if end == inlet {
+      min(min(at + longest, (at * at + reach).sqrt()), inlet)
+    } else {
+      max(at - longest, max(at * at - reach, outlet).sqrt())
+    }
+
+    if next == at { return none }  // The pressure changes too fast to follow.
+    step = next - at
+    half = step / 2.0
+    k1 = 2.0 * at * loss
     k2 = try @slope(stream, friction, at + half, bar + half * k1)
     k3 = try @slope(stream, friction, at + half, bar + half * k2)
-    k4 = try @slope(stream, friction, at + step, bar + step * k3)
+    k4 = try @slope(stream, friction, next, bar + step * k3)
     bar += step * (k1 + 2.0 * k2 + 2.0 * k3 + k4) / 6.0
+    at = next
   }
 
-  if bar > 0.0 { bar } else { none }
+  none
 }
 
 fn Pipe.slope(self, stream: Stream, friction: F64, position: F64, bar: F64) -> F64? {
