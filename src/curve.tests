@@ -34,3 +34,9 @@ test "there's no curve with too little gas, or against too much pressure" {
   expect trace_curve(model_of(tired_well()), 100.0, 15.0) is none
   expect trace_curve(model_of(tired_well()), 50_000.0, 190.0) is none
 }
+
+test "a well that gives just over 0.1 Sm3/d has a curve" {
+  model = model_of(Well { ..tired_well(), reservoir_bar: 180.0, productivity_sm3d_per_bar: 0.001 })
+  expect model.wellhead_bar(70_000.0, 0.105) > 15.0
+  expect trace_curve(model, 70_000.0, 15.0) is not none
+}

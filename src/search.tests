@@ -32,6 +32,20 @@ test "a well that would give less than 0.1 Sm3/d stays shut" {
   expect best_steps(platform_of([Well { ..well, productivity_sm3d_per_bar: 0.001 }])) == [0]
 }
 
+test "a well whose back pressure is near the most that it can stand is opened" {
+  well = Well {
+    ..tired_well(),
+    reservoir_bar: 160.0,
+    gas_oil_ratio: 300.0,
+    water_fraction: 0.3,
+    min_injection_sm3d: 0,
+    max_injection_sm3d: 1000,
+  }
+
+  platform = Platform { ..platform_of([well]), valve_step_sm3d: 1000, separator_bar: 34.697 }
+  expect best_steps(platform) == [1]
+}
+
 test "a gassy well gives no less when the separator's pressure is lowered" {
   well = Well { ..tired_well(), reservoir_bar: 280.0, gas_oil_ratio: 400.0, water_fraction: 0.3 }
   [high, low] = [5.0, 2.0].map(separator_bar => {
