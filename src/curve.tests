@@ -40,3 +40,25 @@ test "a well that gives just over 0.1 Sm3/d has a curve" {
   expect model.wellhead_bar(70_000.0, 0.105) > 15.0
   expect trace_curve(model, 70_000.0, 15.0) is not none
 }
+
+test "wherever a well can be held, it has a curve that gives that rate" {
+  set_time_limit(120s)
+  model = model_of(Well {
+    ..tired_well(),
+    gas_oil_ratio: each(50.0, 300.0),
+    water_fraction: 0.3,
+    productivity_sm3d_per_bar: each(0.001, 5.0, 20.0, 200.0),
+  })
+
+  gas = each(1000.0, 30_000.0)
+  var rates: List<F64> = [0.1001]
+  while rates[rates.size - 1] < model.rate_bound() { rates.push(rates[rates.size - 1] * 1.004) }
+  rates.retain(rate => model.wellhead_bar(gas, rate) >= 15.0 and model.can_hold(gas, rate))
+
+  // The slowest are the easiest to miss.
+  for rate in rates.first_items(6) + rates.last_items(1) {
+    bar = model.wellhead_bar(gas, rate)
+    curve = trace_curve(model, gas, bar)
+    expect curve is some(found) and found.liquid_at(bar).is_near(rate, 0.001 * rate)
+  }
+}
