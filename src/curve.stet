@@ -1,6 +1,6 @@
 // A well's rate against its back pressure, at one rate of injection. The search asks for this
 // millions of times, so the stable part is worked out once and then read by interpolation.
-import ./well { Model }
+import ./well { Model, disturbance }
 
 // How far the straight line between two samples may stray from the well's real curve.
 const tolerance_bar = 0.005
@@ -19,16 +19,7 @@ pub type Curve { samples: List<Sample> } where samples.size >= 2
 
 // Returns none if the well can't be held flowing even against `lowest_bar`.
 pub fn trace_curve(model: Model, lift_gas: F64, lowest_bar: F64) -> Curve? {
-  var flowing = model.rate_bound()
-  while model.wellhead_bar(lift_gas, flowing) < lowest_bar {
-    flowing *= scan_ratio
-    if flowing < trickle { return none }
-  }
-
-  fastest = edge(flowing, flowing / scan_ratio, liquid => {
-    model.wellhead_bar(lift_gas, liquid) >= lowest_bar
-  })
-
+  fastest = try fastest_rate(model, lift_gas, lowest_bar)
   if not model.can_hold(lift_gas, fastest) { return none }
   var samples: List<Sample> = [sample(model, lift_gas, fastest)], held = fastest
   loop {
@@ -43,6 +34,22 @@ pub fn trace_curve(model: Model, lift_gas: F64, lowest_bar: F64) -> Curve? {
     extend(edit samples, model, lift_gas, sample(model, lift_gas, held), max_splits)
     if is_last { return Curve { samples } }
   }
+}
+
+// The highest rate that leaves this pressure at the wellhead. A stable well has pressure to spare
+// for a whole disturbance below that rate, so steps of that size can't pass over it.
+fn fastest_rate(model: Model, lift_gas: F64, bar: F64) -> F64? {
+  var too_fast = model.rate_bound()
+  while too_fast > trickle {
+    next = max(too_fast * (1.0 - disturbance), trickle)
+    if model.wellhead_bar(lift_gas, next) >= bar {
+      return edge(next, too_fast, liquid => model.wellhead_bar(lift_gas, liquid) >= bar)
+    }
+
+    too_fast = next
+  }
+
+  none
 }
 
 fn sample(model: Model, lift_gas: F64, liquid: F64) -> Sample {

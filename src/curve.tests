@@ -41,6 +41,12 @@ test "a well that gives just over 0.1 Sm3/d has a curve" {
   expect trace_curve(model, 70_000.0, 15.0) is not none
 }
 
+test "a well that gives just under 0.1 Sm3/d has none" {
+  model = model_of(Well { ..tired_well(), reservoir_bar: 165.0, productivity_sm3d_per_bar: 0.001 })
+  expect model.wellhead_bar(70_000.0, 0.09) > 15.0
+  expect trace_curve(model, 70_000.0, 15.0) is none
+}
+
 test "wherever a well can be held, it has a curve that gives that rate" {
   set_time_limit(120s)
   model = model_of(Well {

@@ -29,7 +29,8 @@ test "a well that gives only water stays shut" {
 test "a well that would give less than 0.1 Sm3/d stays shut" {
   well = Well { ..tired_well(), reservoir_bar: 180.0, productivity_sm3d_per_bar: 0.002 }
   expect 100 <= best_plan(Network(platform_of([well]))).points[0].liters < 200
-  expect best_steps(platform_of([Well { ..well, productivity_sm3d_per_bar: 0.001 }])) == [0]
+  weaker = Well { ..well, reservoir_bar: 160.0, productivity_sm3d_per_bar: 0.001 }
+  expect best_steps(platform_of([weaker])) == [0]
 }
 
 test "a well whose back pressure is near the most that it can stand is opened" {
