@@ -1,7 +1,7 @@
 import ./balance { Curves, Setting, balance }
 import ./cutback { cutbacks }
 import ./plain { field_of, rates_of }
-import ./platform { Platform, Well }
+import ./platform { Compressor, Platform, Well }
 import ./samples { deep_water_platform, platform_of, random_platform, tired_well }
 
 fn best_steps(platform: Platform) -> List<Size> {
@@ -15,6 +15,19 @@ test "like wells get like shares" {
 test "a valve with no maximum may take all of the compressors' gas" {
   well = Well { ..tired_well(), tubing_mm: 150.0, max_injection_sm3d: none }
   expect best_steps(platform_of([well])) == [20]
+}
+
+test "a bigger compressor doesn't shut a well whose valve has no maximum" {
+  well = Well { ..tired_well(), min_injection_sm3d: 0, max_injection_sm3d: none }
+  compressor = Compressor { name: "K", capacity_sm3d: each(200_000, 1_000_000, 30_000_000) }
+  platform = Platform {
+    ..platform_of([well]),
+    valve_step_sm3d: 1000,
+    water_limit_sm3d: 320,
+    compressors: [compressor],
+  }
+
+  expect best_steps(platform) == [23]
 }
 
 test "gas is left over when more would only add friction" {
