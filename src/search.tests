@@ -119,6 +119,17 @@ test "it finds the best plan where the first wells that it opens crowd out bette
   expect_the_best(each(24, 61, 103, 105), 5, 6)
 }
 
+test "with no maximums and gas to spare, it does as well as trying every modest setting does" {
+  set_time_limit(120s)
+  (wells, settings) = each<(Size, Size)>((1, 60), (2, 12))
+  var drawn = random_platform(u64(each(0..25)), wells, settings)
+  drawn.compressors = [Compressor { name: "K", capacity_sm3d: 6_000_000 }]
+  for edit well in drawn.wells { well.max_injection_sm3d = none }
+  network = Network(drawn)
+  expect best_plan(network).oil(drawn)
+    >= most_oil(network, drawn.gas_capacity(), List.filled(wells, settings))
+}
+
 test "with half the gas, it finds as much oil as trying every way to turn valves down does" {
   set_time_limit(120s)
   network = Network(random_platform(u64(each(0..40)), 5, 6))
