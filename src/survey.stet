@@ -6,14 +6,15 @@ import ./network { Network, System }
 import ./plan { Plan, Point, units_per_sm3 }
 import ./platform { Platform, Well }
 
-// A valve with more settings than this is tried at this many, and at some near its present one.
+// A valve with more settings than this is tried at this many, and at some where those are too far
+// apart.
 const spread = 16
 
 // One valve's new setting, and what that adds to the platform's totals. Oil and water are in Sm3/d,
 // and count what the well's neighbors lose or gain.
 pub data Move { setting: Setting, steps: Int, oil: F64, water: F64 }
 
-// The moves that are open to one well.
+// The moves that are open to one well, from the least gas to the most.
 pub type Menu = List<Move>
 
 // `highest` has the most steps that each well may get.
@@ -56,15 +57,61 @@ fn Surveyor.measure(edit self, network: Network, system: System, plan: Plan) -> 
     Setting { well: member.well, steps: plan.points[member.well].steps }
   }))
 
-  parallel.filled_by(choices.size, at => {
-    choices[at].filter_map(setting => {
-      var turned = copy steps
-      turned[at] = setting.steps
-      points = try balance(network, @curves, system, turned)
-      if points[at].steps != setting.steps { return none }  // The well can't flow there.
-      move_to(network, system, plan, setting, points)
-    })
+  var menus = parallel.filled_by(choices.size, at => {
+    choices[at].filter_map(setting => @try_move(network, system, plan, at, setting))
   })
+
+  for at, edit menu in menus {
+    if steps[at] == 0
+        and menu.first()?.setting is some(flowing)
+        and choices[at].last_where(each => each.steps < flowing.steps) is some(dead) {
+      menu = @toward_least_gas(network, system, plan, at, dead.steps, flowing) + menu
+    }
+  }
+
+  menus
+}
+
+// Closes in on the least gas that makes a shut well flow, as that may be all that there's gas or
+// water handling for. Returns the moves that it finds on the way.
+fn Surveyor.toward_least_gas(
+  edit self,
+  network: Network,
+  system: System,
+  plan: Plan,
+  at: Size,
+  dead_steps: Size,
+  flowing: Setting,
+) -> Menu {
+  var moves = List<Move>(), low = dead_steps, high = flowing.steps
+  while high - low > 1 {
+    middle = Setting { ..flowing, steps: (low + high) / 2 }
+    @curves.prepare(network, [middle])
+    if @try_move(network, system, plan, at, middle) is some(move) {
+      moves.insert(0, move)
+      high = middle.steps
+    } else {
+      low = middle.steps
+    }
+  }
+
+  moves
+}
+
+// Turns the valve of the system's member `at`. Returns none if the well can't flow there.
+fn Surveyor.try_move(
+  self,
+  network: Network,
+  system: System,
+  plan: Plan,
+  at: Size,
+  setting: Setting,
+) -> Move? {
+  var steps = plan.steps_in(system)
+  steps[at] = setting.steps
+  points = try balance(network, @curves, system, steps)
+  if points[at].steps != setting.steps { return none }
+  move_to(network, system, plan, setting, points)
 }
 
 fn move_to(
@@ -103,6 +150,9 @@ pub fn highest_steps(platform: Platform) -> List<Size> {
 
 // Shut, settings spread from `lowest` to `highest`, and settings at doubling distances from `now`,
 // by which repeated surveys close in on the best of a fine valve's.
+//
+// `highest` may be all of the compressors' gas, of which the well can use only a sliver. So a shut
+// well is also tried at settings that grow by a quarter from `lowest`.
 fn steps_to_try(lowest: Int, highest: Size, now: Size) -> List<Size> {
   var steps: List<Int> = [0]
   if lowest <= highest {
@@ -112,6 +162,12 @@ fn steps_to_try(lowest: Int, highest: Size, now: Size) -> List<Size> {
     while now > 0 and distance * (spread - 1) < width {
       steps.extend([now - distance, now + distance].filter(each => lowest <= each <= highest))
       distance *= 2
+    }
+
+    var rung = lowest
+    while now == 0 and rung / 4 * (spread - 1) < width and rung < highest {
+      steps.push(rung)
+      rung += max(rung / 4, 1)
     }
   }
 
