@@ -1,7 +1,7 @@
 import ./balance { Curves, Setting, balance }
 import ./cutback { cutbacks }
 import ./plain { field_of, rates_of }
-import ./platform { Compressor, Platform, Well }
+import ./platform { Compressor, Pipeline, Platform, Well }
 import ./samples { deep_water_platform, platform_of, random_platform, tired_well }
 
 fn best_steps(platform: Platform) -> List<Size> {
@@ -67,6 +67,15 @@ test "a gassy well gives no less when the separator's pressure is lowered" {
   }) else panic("two plans")
 
   expect low >= high > 1_000_000
+}
+
+test "wells that can only flow up their riser together are opened together" {
+  well = Well { ..tired_well(), reservoir_bar: 170.0, max_injection_sm3d: 60_000, pipeline: "R" }
+  riser = Pipeline { name: "R", length_m: 1000.0, rise_m: 1000.0, diameter_mm: 250.0, into: none }
+  expect best_steps(Platform { ..platform_of([well]), pipelines: [riser] }) == [0]
+
+  twins = platform_of([well, Well { ..well, name: "Twin" }])
+  expect best_steps(Platform { ..twins, pipelines: [riser] }) == [6, 6]
 }
 
 test "with no gas, no water handling or no wells, nothing flows" {
