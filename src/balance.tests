@@ -1,7 +1,7 @@
 import random
 import ./plan { Plan }
 import ./platform { Pipeline, Platform, Well }
-import ./samples { platform_of, random_platform, tired_well }
+import ./samples { platform_of, random_platform, tired_well, weak_wells_platform }
 
 fn balance_first(network: Network, steps: [Size]) -> List<Point> {
   system = network.systems[0]
@@ -54,4 +54,8 @@ test "any settings settle, with each open well's pressure matching its pipeline'
       expect wellhead.is_near(bars[member.node], 0.02)
     }
   }
+}
+
+test "the solver doesn't go round in circles where a slower well makes its riser heavier" {
+  expect balance_first(Network(weak_wells_platform(1, 3)), [1, 3, 0]).size == 3
 }

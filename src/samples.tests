@@ -119,3 +119,24 @@ pub fn deep_water_platform(seed: u64, well_count: Size) -> Platform {
 
   Platform { ..platform, valve_step_sm3d: 2000, lift_gas_bar: 220.0 }
 }
+
+// Weak wells under one tall, wide riser. Often none of them has the gas to flow up it alone.
+pub fn weak_wells_platform(seed: u64, well_count: Size) -> Platform {
+  var platform = random_platform(seed, well_count, 4), rng = random.new(seed + 55_555)
+  rise_m = between(edit rng, 800.0, 1500.0)
+  diameter_mm = between(edit rng, 250.0, 400.0)
+  for edit well in platform.wells {
+    well.reservoir_bar = well.depth_m * between(edit rng, 0.06, 0.08)
+    well.pipeline = "R"
+  }
+
+  for edit compressor in platform.compressors {
+    compressor.capacity_sm3d = well_count * rng.between(30_000, 60_000)
+  }
+
+  Platform {
+    ..platform,
+    lift_gas_bar: 220.0,
+    pipelines: [Pipeline { name: "R", length_m: rise_m, rise_m, diameter_mm, into: none }],
+  }
+}
