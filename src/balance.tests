@@ -59,3 +59,17 @@ test "any settings settle, with each open well's pressure matching its pipeline'
 test "the solver doesn't go round in circles where a slower well makes its riser heavier" {
   expect balance_first(Network(weak_wells_platform(1, 3)), [1, 3, 0]).size == 3
 }
+
+test "every setting settles for weak wells under a tall riser" {
+  set_time_limit(120s)
+  network = Network(weak_wells_platform(u64(each(0..60)), 3))
+  var curves = Curves()
+  for well in 0..3 {
+    curves.prepare(network, List.filled_by(5, steps => Setting { well, steps }))
+  }
+
+  for number in 0..125 {
+    steps = [number % 5, number / 5 % 5, number / 25].map(digit => Size(digit))
+    expect balance(network, curves, network.systems[0], steps) is not none
+  }
+}
