@@ -84,11 +84,13 @@ fn Source.overload(self, bars: [F64]) -> F64 { bars[@node] - @curve.highest_bar(
 // Finds pressures at which the wells give the flows that cause those same pressures.
 //
 // Taking each answer as the next guess would swing ever wider on a narrow line, so a guess moves
-// only part of the way. Aitken's rule picks that part from the last two misses.
+// only part of the way. Aitken's rule picks that part from the last two misses. Where the
+// curves bend sharply that can go round in circles, so each overshoot lowers the most that it may
+// pick.
 fn settle(network: Network, system: System, sources: [Source]) -> List<F64>? {
   var bars = List.filled(system.lines.size + 1, system.separator_bar)
   var streams = List.filled(system.members.size, Stream {})
-  var last_misses = List<F64>(), part = 0.5
+  var last_misses = List<F64>(), part = 0.5, most = 1.0
   for _ in 0..max_iterations {
     for source in sources {
       liquid = source.curve.liquid_at(bars[source.node])
@@ -98,12 +100,27 @@ fn settle(network: Network, system: System, sources: [Source]) -> List<F64>? {
     var misses = system.pressures(streams)
     for node, bar in bars { misses[node] -= bar }
     if misses.all(miss => miss.abs() <= tolerance_bar) { return bars }
-    if not last_misses.is_empty() { part = next_part(part, last_misses, misses) }
+    if not last_misses.is_empty() {
+      if has_overshot(last_misses, misses) { most *= 0.75 }
+      part = min(next_part(part, last_misses, misses), most)
+    }
+
     for node, miss in misses { bars[node] += part * miss }
     last_misses = misses
   }
 
   none
+}
+
+// Whether the misses have turned the other way, and grown.
+fn has_overshot(last_misses: [F64], misses: [F64]) -> Bool {
+  var agreement = 0.0, growth = 0.0
+  for node, last in last_misses {
+    agreement += last * misses[node]
+    growth += misses[node] * misses[node] - last * last
+  }
+
+  agreement < 0.0 and growth > 0.0
 }
 
 fn next_part(part: F64, last_misses: [F64], misses: [F64]) -> F64 {
@@ -114,5 +131,5 @@ fn next_part(part: F64, last_misses: [F64], misses: [F64]) -> F64 {
     change_squared += change * change
   }
 
-  if progress > 0.0 { min(part * progress / change_squared, 1.0) } else { part }
+  if progress > 0.0 { part * progress / change_squared } else { part }
 }
