@@ -4,7 +4,9 @@ import random
 import server/scenarios { CommandResult, run_command }
 import ./platform { Compressor, Fluid, Pipeline, Platform, Well }
 import ./printout { expect_true_to }
-import ./samples { deep_water_platform, platform_of, random_platform, tired_well }
+import ./samples {
+  deep_water_platform, platform_of, random_platform, tired_well, weak_wells_platform,
+}
 
 const example: Str = embed "../examples/platform.json"
 const example_report: Str = embed "../examples/platform.out"
@@ -54,7 +56,10 @@ fn varied(take drawn: Platform, seed: u64) -> Platform {
 
 test "on drawn platforms, an operator who follows the printed tables keeps every rule" (seed: u64) {
   set_time_limit(120s)
-  drawn = varied(each(random_platform(seed, 4, 4), deep_water_platform(seed, 4)), seed)
+  drawn = varied(
+    each(random_platform(seed, 4, 4), deep_water_platform(seed, 4), weak_wells_platform(seed, 4)),
+    seed,
+  )
   _ = expect_true_to(drawn, answer(json.encode(drawn)))
 }
 

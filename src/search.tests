@@ -2,7 +2,9 @@ import ./balance { Curves, Setting, balance }
 import ./cutback { cutbacks }
 import ./plain { field_of, rates_of }
 import ./platform { Compressor, Pipeline, Platform, Well }
-import ./samples { deep_water_platform, platform_of, random_platform, tired_well }
+import ./samples {
+  deep_water_platform, platform_of, random_platform, tired_well, weak_wells_platform,
+}
 
 fn best_steps(platform: Platform) -> List<Size> {
   best_plan(Network(platform)).points.map(point => point.steps)
@@ -126,6 +128,28 @@ test "on small platforms, it finds as much oil as trying everything does" {
 test "it finds the best plan where the first wells that it opens crowd out better ones" {
   set_time_limit(120s)
   expect_the_best(each(24, 61, 103, 105), 5, 6)
+}
+
+// Here two valves' effects are far from adding up, so the search misses the best on a few.
+test "under a tall riser, it never shuts every well if some could flow, and loses little oil" {
+  set_time_limit(120s)
+  var found = 0, possible = 0
+  for seed in 0..60 {
+    network = Network(weak_wells_platform(u64(seed), 3))
+    platform = network.platform
+    plan = best_plan(network)
+    gas = plan.gas(platform) * 3 / 4
+    for (chosen, most) in [
+      (plan, most_oil(network, platform.gas_capacity(), [4, 4, 4])),
+      (best_reduction(network, plan, gas), most_oil(network, gas, plan.points.map(at => at.steps))),
+    ] {
+      expect (chosen.oil(platform) > 0) == (most > 0)
+      found += chosen.oil(platform)
+      possible += most
+    }
+  }
+
+  expect found * 100 >= possible * 99
 }
 
 test "with no maximums and gas to spare, it does as well as trying every modest setting does" {
