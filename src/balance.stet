@@ -26,6 +26,9 @@ pub fn Curves.prepare(edit self, network: Network, settings: [Setting]) {
   for index, curve in take curves { @traced[missing[index]] = curve }
 }
 
+// Whether the well can flow at this setting against the separator alone. It has to be prepared.
+pub fn Curves.has_curve(self, setting: Setting) -> Bool { @traced.get(setting) is some(some(_)) }
+
 // The plan with these valves turned, and the systems that they're in balanced again. Returns none
 // if one doesn't settle.
 pub fn rebalance(network: Network, curves: Curves, plan: Plan, settings: [Setting]) -> Plan? {

@@ -1,6 +1,7 @@
 // Looks for the plan with the most oil. It starts with every well shut, and only ever moves to a
 // plan that has passed the check of the rules.
 import parallel
+import ./company { openings_in_company }
 import ./knapsack { rearrangements }
 import ./network { Network }
 import ./plan { Plan, all_shut, is_allowed, obeys_rules, shut }
@@ -58,7 +59,7 @@ fn explore(network: Network, limits: Limits) -> Plan {
 
   var surveyor = Surveyor(limits.highest)
   start = all_shut(network)
-  wells = strongest_first(surveyor.survey(network, start))
+  wells = pinning_order(network, edit surveyor)
   var best = climb(network, limits, edit surveyor, start, none), turn = 0, last_gain = 0
   while turn < last_gain + wells.size and surveyor.moves_listed < effort_limit {
     well = wells[turn % wells.size]
@@ -77,16 +78,23 @@ fn explore(network: Network, limits: Limits) -> Plan {
   best
 }
 
-// The wells that can flow at all, by the most oil that each would give alone.
-fn strongest_first(menus: [Menu]) -> List<Size> {
-  menus
-    .filter_map(menu => menu.max_by(move => move.oil))
-    .sorted_by(move => -move.oil)
-    .map(move => move.setting.well)
+// The wells that can flow at all, by the most oil that each would give alone. Those that need
+// company come last, unless all of their neighbors do too, since then only a pin will open any.
+fn pinning_order(network: Network, edit surveyor: Surveyor) -> List<Size> {
+  menus = surveyor.survey(network, all_shut(network))
+  List
+    .filled_by(menus.size, well => Size(well))
+    .filter(well => not surveyor.live_settings(network, well).is_empty())
+    .sorted_by(well => {
+      members = network.systems[network.system_of[well]].members
+      has_a_start = members.any(member => not menus[member.well].is_empty())
+      (has_a_start, menus[well].is_empty(), -(menus[well].max_by(move => move.oil)?.oil else 0.0))
+    })
 }
 
 // Plans in which the pinned well's neighbors are shut, so that they can be chosen again. A well
-// that's pinned open starts once with the least gas that it can, and once with the most.
+// that's pinned open starts once with the least gas that it can, and once with the most. If it
+// can't flow alone, it starts in the company that gives the most oil.
 fn fresh_starts(
   network: Network,
   limits: Limits,
@@ -105,7 +113,14 @@ fn fresh_starts(
 
   // If the other systems leave the well no room, they have to start again too.
   for base in [cleared, all_shut(network)] {
-    openings = surveyor.survey(network, base)[pin.well]
+    menu = copy surveyor.survey(network, base)[pin.well]
+    if menu.is_empty() {
+      for opening in openings_in_company(network, edit surveyor, limits.gas, base, pin.well) {
+        if fits(network, limits, opening) { return [opening] }
+      }
+    }
+
+    openings = menu
       .filter_map(move => surveyor.turned(network, base, [move.setting]))
       .filter(each => fits(network, limits, each))
     if openings.size > 0 { return [openings[0], openings[openings.size - 1]] }

@@ -19,7 +19,7 @@ pub type Menu = List<Move>
 
 // `highest` has the most steps that each well may get.
 pub type Surveyor {
-  highest: List<Size>,
+  pub readonly highest: List<Size>,
   curves: Curves,
   pub readonly moves_listed: Int = 0,
   // The members' menus, by a system's index and their steps. A search comes back to many of these.
@@ -179,4 +179,13 @@ fn steps_to_try(lowest: Int, highest: Size, now: Size) -> List<Size> {
 // The settings have to come from surveys, or from plans that were surveyed.
 pub fn Surveyor.turned(self, network: Network, plan: Plan, settings: [Setting]) -> Plan? {
   rebalance(network, @curves, plan, settings)
+}
+
+// The settings at which a shut well is tried, of those at which it could flow straight into the
+// separator. No pipeline makes it easier than that.
+pub fn Surveyor.live_settings(edit self, network: Network, well: Size) -> List<Setting> {
+  lowest = lowest_steps(network.platform, network.platform.wells[well])
+  settings = steps_to_try(lowest, @highest[well], 0).map(steps => Setting { well, steps })
+  @curves.prepare(network, settings)
+  settings.filter(setting => @curves.has_curve(setting))
 }
