@@ -34,6 +34,14 @@ test "a mistake in the file exits with 1, and a wrong command with 2" with scena
   })
 }
 
+test "two wells that would print as the same are refused" with scenarios {
+  with_tool(() => {
+    result = run_command("-", input: example.replace(`"N-2"`, `"N-1 "`))
+    expect result.exit_code == 1 and result.stdout == ""
+    expect result.stderr == "liftgas: wells \"N-1\" and \"N-1 \" would look the same\n"
+  })
+}
+
 test "the example's report reads back true" {
   expect expect_true_to(platform.parse(example), example_report) == 10
 }
