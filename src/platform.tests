@@ -1,3 +1,5 @@
+import unicode
+
 const example: Str = embed "../examples/platform.json"
 
 // Returns the complaint about the example once `good` has been replaced by `bad`.
@@ -43,6 +45,48 @@ test "refuses values that contradict each other" {
     == `"pipelines[0]": rise_m is more than length_m`
   expect complaint("K-102", "K-101") == `two compressors are named "K-101"`
   expect complaint(`"name": "South"`, `"name": "North"`) == `two pipelines are named "North"`
+}
+
+// What a reader sees of a name in a table.
+fn seen_in_table(name: Str) -> Text {
+  printed = unicode.format_table([["{name}"]], [])
+  var seen = ""
+  for char in printed.chars {
+    if not unicode.is_default_ignorable(char) {
+      seen.push_char(if char.is_space() { ' ' } else { char })
+    }
+  }
+
+  unicode.nfc(seen.trim())
+}
+
+test "a file is accepted only if each name can be seen in the tables, and told from the others" {
+  parts: List<Text> = [
+    "",
+    " ",
+    "\u{a0}",
+    "\t",
+    "\n",
+    "\u{200b}",
+    "\u{200e}",
+    "\u{202e}",
+    "\u{fffd}",
+  ]
+  var names: List<Text> = ["\u{c5}", "A\u{30a}", "A\u{200b}\u{30a}"]
+  for part in parts { names.extend([part, "{part}X", "X{part}", "X{part}1"]) }
+
+  for index, name in names {
+    for other in names[..index] {
+      source = example.replace(`"A-1"`, json.encode(name)).replace(`"A-2"`, json.encode(other))
+      _ = parse(source) catch _ { continue }
+      (seen, other_seen) = (seen_in_table(name), seen_in_table(other))
+      expect seen != other_seen and seen != "" and other_seen != ""
+    }
+  }
+}
+
+test "names that print differently are accepted" {
+  expect complaint("A-2", each("a-1", "A 1", "A- 1", "\u{c5}-1", " A-2", "K-101")) == "accepted"
 }
 
 test "a damaged file is read or refused, and never crashes the reader" (at: u16, byte: u8?) {
