@@ -1,8 +1,9 @@
 // The platform as an engineer describes it in a JSON file. Pressures are absolute, and volumes are
 // at standard conditions. The ranges keep out values that the flow correlations can't work with.
 import json { Json }
+import unicode
 
-pub type Name = Text where not it.is_blank(), "can't be blank"
+pub type Name = Text where not looks_of(it).is_empty(), "can't be blank"
 pub type Bar = F64 where 1.0 <= it <= 2000.0, "must be 1 to 2000"
 pub type Meters = F64 where 0.0 <= it <= 1_000_000.0, "must be 0 to 1000000"
 pub type Depth = F64 where 1.0 <= it <= 20_000.0, "must be 1 to 20000"
@@ -84,15 +85,38 @@ pub fn parse(source: [u8]) -> Platform {
   platform
 }
 
+// The tables know a well only by its name, so no two may look the same there.
 fn refuse_repeats(kind: Str, names: [Name]) {
-  var seen = Set<Text>()
+  var seen = Map<Text, Text>()
   for name in names {
-    if seen.has(name) {
-      fail Invalid { message: "two {kind} are named {json.quote(name)}" }
+    looks = looks_of(name)
+    if seen.get(looks) is some(earlier) {
+      fail Invalid {
+        message: if earlier == name {
+          "two {kind} are named {json.quote(name)}"
+        } else {
+          "{kind} {json.quote(earlier)} and {json.quote(name)} would look the same"
+        },
+      }
     }
 
-    seen.add(name)
+    seen[looks] = name
   }
+}
+
+// What tells a name from others in print. A table shows every control code as U+FFFD, so those
+// don't.
+fn looks_of(name: Str) -> Text {
+  var shown = ""
+  for char in name.chars {
+    if char.is_unsafe_to_print() or char == '\u{fffd}' or unicode.is_default_ignorable(char) {
+      continue
+    }
+
+    shown.push_char(char)
+  }
+
+  unicode.nfc(unicode.words(shown).join(" "))
 }
 
 pub fn Platform.gas_capacity(self) -> Int {
