@@ -187,3 +187,18 @@ test "in each plan and stage, the wells come back when they're all disturbed at 
     }
   }
 }
+
+// The check lets a pressure miss by 0.05 bar, which on a flat curve is worth far more than this.
+test "where the wells really settle, they give within 0.1 Sm3/d of the planned water" {
+  set_time_limit(120s)
+  var drawn = random_platform(u64(each(0..20)), 3, 4)
+  for edit well in drawn.wells { well.productivity_sm3d_per_bar *= 5.0 }
+  drawn.water_limit_sm3d *= 3
+  plan = best_plan(Network(drawn))
+  var water = 0.0
+  for well, rate in field_of(drawn, plan).after_disturbance(rates_of(plan), 1.0) {
+    water += rate * F64(drawn.wells[well].water_fraction.units) / 10_000.0
+  }
+
+  expect water.is_near(F64(plan.water(drawn)) / 10_000_000.0, 0.1)
+}
