@@ -1,6 +1,8 @@
+import ./balance { Setting }
 import ./platform { Compressor, Platform, Well }
 import ./samples { platform_of, tired_well }
 import ./search { best_plan }
+import ./survey { Move }
 
 fn reasons_on(platform: Platform) -> List<Reason?> {
   network = Network(platform)
@@ -29,4 +31,9 @@ test "a well that loses to a better one says what ran out" {
   expect reasons_on(Platform { ..roomy, compressors }) == [none, :no_gas]
   expect reasons_on(Platform { ..roomy, water_limit_sm3d: 200 }) == [none, :no_water_room]
   expect reasons_on(Platform { ..roomy, compressors, water_limit_sm3d: 200 }) == [none, :no_room]
+}
+
+test "a well that there's room for, and that would add oil, is blamed on the check" {
+  move = Move { setting: Setting { well: 0, steps: 2 }, steps: 2, oil: 5.0, water: 10.0 }
+  expect obstacle([move], Room { steps: 2, water: 10.0 }) == :borderline
 }

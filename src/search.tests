@@ -80,6 +80,14 @@ test "wells that can only flow up their riser together are opened together" {
   expect best_steps(Platform { ..twins, pipelines: [riser] }) == [6, 6]
 }
 
+test "three wells are opened together where no two have gas enough for their riser" {
+  well = Well { ..tired_well(), reservoir_bar: 170.0, max_injection_sm3d: 40_000, pipeline: "R" }
+  riser = Pipeline { name: "R", length_m: 1000.0, rise_m: 1000.0, diameter_mm: 250.0, into: none }
+  wells = ["A", "B", "C"].map(name => Well { ..well, name })
+  expect best_steps(Platform { ..platform_of(wells.first_items(2)), pipelines: [riser] }) == [0, 0]
+  expect best_steps(Platform { ..platform_of(wells), pipelines: [riser] }) == [4, 4, 4]
+}
+
 test "with no gas, no water handling or no wells, nothing flows" {
   platform = platform_of([tired_well()])
   expect best_steps(Platform { ..platform, compressors: [] }) == [0]
@@ -170,6 +178,18 @@ test "with half the gas, it finds as much oil as trying every way to turn valves
   gas = plan.gas(network.platform) / 2
   expect best_reduction(network, plan, gas).oil(network.platform)
     == most_oil(network, gas, plan.points.map(point => point.steps))
+}
+
+test "each cutback ends with as much oil as the other compressor's gas allows" {
+  set_time_limit(120s)
+  network = Network(random_platform(u64(each(0..10)), 4, 4))
+  platform = network.platform
+  plan = best_plan(network)
+  for index, cutback in cutbacks(network, plan) {
+    gas_left = platform.compressors[1 - index].capacity_sm3d
+    expect (cutback.stages.last() else plan).oil(platform)
+      == most_oil(network, gas_left, plan.points.map(point => point.steps))
+  }
 }
 
 test "in each plan and stage, the wells come back when they're all disturbed at once" {

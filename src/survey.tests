@@ -1,4 +1,6 @@
-import ./samples { example_json }
+import ./curve
+import ./platform { Well }
+import ./samples { example_json, platform_of, tired_well }
 
 test "a coarse valve is tried at every setting but its present one" {
   expect steps_to_try(3, 8, 5) == [0, 3, 4, 6, 7, 8]
@@ -27,4 +29,13 @@ test "a move says what turning that one valve does to the platform's totals" {
     expect move.oil == sm3(after.oil(network.platform) - before.oil(network.platform))
     expect move.water == sm3(after.water(network.platform) - before.water(network.platform))
   }
+}
+
+test "a shut well's menu starts at the least gas that makes it flow, and goes up from there" {
+  well = Well { ..tired_well(), reservoir_bar: each(160.0, 180.0, 200.0), min_injection_sm3d: 0 }
+  network = Network(Platform { ..platform_of([well]), valve_step_sm3d: 100 })
+  var surveyor = Surveyor(highest_steps(network.platform))
+  steps = surveyor.survey(network, plan.all_shut(network))[0].map(move => move.setting.steps)
+  expect steps.is_sorted() and steps[0] > 1
+  expect curve.trace_curve(network.models[0], F64(steps[0] - 1) * 100.0, 15.0) is none
 }
