@@ -28,7 +28,8 @@ Part of what that prints (all of it is in examples/platform.out):
 
 Give `-` for the file to read standard input. It exits with 1 for a mistake in the file, 2 for a
 wrong command or a file that can't be read, and 3 if the output couldn't be written. On four cores,
-20 wells take a few seconds, and 100 about half a minute.
+20 wells take a few seconds, and 100 about half a minute, or a minute and a half if they all share one
+riser.
 
 ## The file
 It's JSON, and examples/platform.json is one to start from. Pressures are absolute. Fields that end
@@ -92,7 +93,8 @@ These are proved too:
 **Where the proofs stop.** They cover the runs that finish, and don't rule out a crash. These jobs
 are only tested:
 - The pressures in a tubing, a casing and a pipeline, against textbook cases, and the back pressure
-  at each well, against a plain walk down the pipelines. The proofs take these as given.
+  at each well, against a plain walk down the pipelines. The proofs take these as given, along with
+  the gas, oil and water that a well's setting and rate put into them.
 - Working out the feedback, and that keeping it below 1 brings the wells back when they're disturbed
   together. The tests try every group of wells on small platforms, and follow the rates in time from
   5% above and below. It's a test of slopes, so it says nothing of a large upset, or of the moments
@@ -102,8 +104,17 @@ are only tested:
   A test reads the printed settings and cutbacks back on drawn platforms, follows them as an operator
   would, and checks the rules again at every stage.
 
-The model is solved only to within that 0.05 bar, so leave a margin in the water limit.
+The proofs hold the model only to within that 0.05 bar, which on a flat curve is a lot of water.
+That the wells settle within 0.1 Sm3/d of the planned water is only tested, on small platforms. So
+leave a margin in the water limit.
 
-**That the plan has the most oil is only tested,** and isn't guaranteed. The tests compare the search
-with trying every combination, on small platforms. In a trial of 1,000 random platforms with five
-wells, it found the best plan for 997, and was within 2% on the rest.
+**That the plan, and the end of each cutback, have the most oil is only tested,** and isn't
+guaranteed: shutting every well would meet all that's proved. The tests compare the search with
+trying every combination, on small platforms. It does worse where wells depend on each other's gas
+to lighten a tall riser, as these trials on random platforms show:
+
+| Platforms | Tried | Plans over 0.5% short of the best | The worst |
+|-|-|-|-|
+| 2 to 4 wells, risers of 80 to 300 m | 500 | 1 | 1.5% short |
+| 2 to 4 wells, risers of 300 to 1,500 m | 1,500 | 6 | 25% short |
+| 3 weak wells, one wide riser of 800 to 1,500 m | 600 | 15 | 86% short |

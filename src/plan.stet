@@ -1,7 +1,8 @@
 // A plan, and the rules that every plan has to meet.
 //
 // The check here works from the wells' and pipes' own equations. It doesn't use the curves or the
-// solver that proposed the plan, so a slip in those can cost oil but can't break a rule.
+// solver that proposed the plan, so a slip in those can cost oil, but can misstate a rate only by
+// what `balance_bar` allows.
 import ./feedback { come_back_together, hold_together }
 import ./flow { Stream }
 import ./network { Network, System }
