@@ -87,9 +87,8 @@ fn Source.overload(self, bars: [F64]) -> F64 { bars[@node] - @curve.highest_bar(
 // Finds pressures at which the wells give the flows that cause those same pressures.
 //
 // Taking each answer as the next guess would swing ever wider on a narrow line, so a guess moves
-// only part of the way. Aitken's rule picks that part from the last two misses. Where the
-// curves bend sharply that can go round in circles, so each overshoot lowers the most that it may
-// pick.
+// only part of the way. Aitken's rule picks that part from the last two misses. Where a curve
+// bends sharply that can go round in circles, so each overshoot lowers the most that it may pick.
 fn settle(network: Network, system: System, sources: [Source]) -> List<F64>? {
   var bars = List.filled(system.lines.size + 1, system.separator_bar)
   var streams = List.filled(system.members.size, Stream {})

@@ -104,8 +104,7 @@ fn refuse_repeats(kind: Str, names: [Name]) {
   }
 }
 
-// What tells a name from others in print. A table shows every control code as U+FFFD, so those
-// don't.
+// What tells a name from others in print. Control codes don't, as a table shows each as U+FFFD.
 fn looks_of(name: Str) -> Text {
   var shown = ""
   for char in name.chars {

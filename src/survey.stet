@@ -19,7 +19,7 @@ pub type Menu = List<Move>
 
 // `highest` has the most steps that each well may get.
 pub type Surveyor {
-  pub readonly highest: List<Size>,
+  highest: List<Size>,
   curves: Curves,
   pub readonly moves_listed: Int = 0,
   // The members' menus, by a system's index and their steps. A search comes back to many of these.
