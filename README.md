@@ -68,6 +68,12 @@ compare it with your well tests before you act on it. It doesn't model kicking o
 sonic flow or slugging in a riser. Set each well's minimum injection high enough to prevent casing
 heading.
 
+**Lift gas may be used to hold a well back.** There are no production chokes. So to meet the water
+limit, a plan may give a well so much gas that friction slows it, which can be many times what lifts
+it best. Setting the well's `max_injection_sm3d` stops that.
+
+The water limit has no margin built in, and a plan may come right up to it.
+
 ## What's proved, and what's only tested
 The search puts each plan that it considers through a check, and drops any that fails. So the rules
 for a plan are checked on every run. It's proved that the check is just those rules, and that the

@@ -5,7 +5,7 @@ import server/scenarios { CommandResult, run_command }
 import ./platform { Compressor, Fluid, Pipeline, Platform, Well }
 import ./printout { expect_true_to }
 import ./samples {
-  deep_water_platform, platform_of, random_platform, tired_well, weak_wells_platform,
+  case_file, deep_water_platform, platform_of, random_platform, tired_well, weak_wells_platform,
 }
 
 const example: Str = embed "../examples/platform.json"
@@ -44,6 +44,18 @@ test "two wells that would print as the same are refused" with scenarios {
 
 test "the example's report reads back true" {
   expect expect_true_to(platform.parse(example), example_report) == 10
+}
+
+fn expect_report(name: Str) {
+  expect answer(case_file("{name}.json")) == case_file("{name}.out")
+}
+
+test "lift gas may hold a well back to meet the water limit, unless the valve's maximum stops it" {
+  expect_report("gas_as_choke")
+
+  var capped = platform.parse(case_file("gas_as_choke.json"))
+  capped.wells[0].max_injection_sm3d = 100_000
+  expect search.best_plan(Network(capped)).points[0].steps == 0
 }
 
 // It has one to four compressors, of which some are alike or idle, and some valves with no maximum.

@@ -89,6 +89,10 @@ test "names that print differently are accepted" {
   expect complaint("A-2", each("a-1", "A 1", "A- 1", "\u{c5}-1", " A-2", "K-101")) == "accepted"
 }
 
+test "a name in another alphabet is another name, however alike they look" {
+  expect complaint("A-2", "\u{410}-1") == "accepted"
+}
+
 test "a damaged file is read or refused, and never crashes the reader" (at: u16, byte: u8?) {
   var source = copy example.bytes
   index = Int(at) % source.size

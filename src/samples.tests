@@ -4,6 +4,17 @@ import ./platform { Compressor, FourPlaces, Pipeline, Platform, Well }
 
 pub const example_json: Str = embed "../examples/platform.json"
 
+const cases = embed "../test/cases/"
+
+// The text of a file in test/cases, which has platforms and the reports that they should get.
+pub fn case_file(name: Str) -> Str {
+  for (file, bytes) in cases {
+    if file == name { return bytes.utf8() else panic("{name} is text") }
+  }
+
+  panic("{name} is in test/cases")
+}
+
 // A well that's dead without gas.
 pub fn tired_well(name: Str = "W") -> Well {
   Well {
