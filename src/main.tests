@@ -58,6 +58,10 @@ test "lift gas may hold a well back to meet the water limit, unless the valve's 
   expect search.best_plan(Network(capped)).points[0].steps == 0
 }
 
+test "a cutback keeps the best of the companies that can still flow" {
+  expect_report("company_order")
+}
+
 // It has one to four compressors, of which some are alike or idle, and some valves with no maximum.
 fn varied(take drawn: Platform, seed: u64) -> Platform {
   var rng = random.new(seed)
