@@ -58,6 +58,10 @@ test "lift gas may hold a well back to meet the water limit, unless the valve's 
   expect search.best_plan(Network(capped)).points[0].steps == 0
 }
 
+test "three wells on one riser get the plan and the cutbacks with the most oil" {
+  expect_report(each("all_shut", "narrow_window", "one_opened", "deep_cutback", "short_riser"))
+}
+
 test "a cutback keeps the best of the companies that can still flow" {
   expect_report("company_order")
 }
