@@ -3,7 +3,7 @@ import ./cutback { cutbacks }
 import ./plain { field_of, rates_of }
 import ./platform { Compressor, Pipeline, Platform, Well }
 import ./samples {
-  deep_water_platform, platform_of, random_platform, tired_well, weak_wells_platform,
+  case_file, deep_water_platform, platform_of, random_platform, tired_well, weak_wells_platform,
 }
 
 fn best_steps(platform: Platform) -> List<Size> {
@@ -190,6 +190,43 @@ test "each cutback ends with as much oil as the other compressor's gas allows" {
     expect (cutback.stages.last() else plan).oil(platform)
       == most_oil(network, gas_left, plan.points.map(point => point.steps))
   }
+}
+
+test "with few combinations, no allowed plan beats the plan, or the end of a cutback" {
+  set_time_limit(120s)
+  seed = u64(each(0..40))
+  network = Network(
+    each(weak_wells_platform(seed, 3), deep_water_platform(seed, 3), random_platform(seed, 3, 4))
+  )
+
+  platform = network.platform
+  plan = best_plan(network)
+  expect plan.oil(platform) == most_oil(network, platform.gas_capacity(), [4, 4, 4])
+  for index, cutback in cutbacks(network, plan) {
+    gas_left = platform.compressors[1 - index].capacity_sm3d
+    expect (cutback.stages.last() else plan).oil(platform)
+      == most_oil(network, gas_left, plan.points.map(point => point.steps))
+  }
+}
+
+// Three wells that only flow together, with 25, 20 and 10 choices up to 80 steps.
+fn five_thousand_ways() -> Platform {
+  var fine = Platform { ..platform.parse(case_file("all_shut.json")), valve_step_sm3d: 1000 }
+  for well, least in [56_000, 61_000, 71_000] { fine.wells[well].min_injection_sm3d = least }
+  fine
+}
+
+test "with just 5,000 combinations, the plan is still the best" {
+  set_time_limit(120s)
+  expect best_steps(five_thousand_ways()) == [69, 71, 80]
+}
+
+test "a cutback counts only the steps up to the plan's, however many the valves have" {
+  set_time_limit(120s)
+  var roomy = five_thousand_ways()
+  for edit well in roomy.wells { well.max_injection_sm3d = none }
+  from = Plan { points: List.filled(3, plan.Point { steps: 80, liters: 1 }) }
+  expect best_reduction(Network(roomy), from, 220_000).points.map(at => at.steps) == [69, 71, 80]
 }
 
 test "in each plan and stage, the wells come back when they're all disturbed at once" {
