@@ -9,7 +9,7 @@ None.
 3. Every open well is at a stable flowing point: its reservoir supplies what its tubing lifts against the back pressure of all the other wells, and it comes back if its rate is disturbed, alone or together with others.
 4. No plan exceeds the water handling limit, and nor does any stage of a cutback.
 5. A cutback only turns valves down, each at most once, and ends within what the remaining compressors can give. Every stage turns a valve, and only the last may turn several.
-6. The plan gives the most oil that the search can find under those rules.
+6. With 5,000 combinations of settings or fewer, the plan has the most oil that those rules allow, and so does the end of each cutback. README.md says how they're counted. With more, each has the most oil that the search can find.
 
 ## Other rules that a user would notice
 - A well's minimum injection itself isn't allowed: with a minimum of 20,000 Sm3/d and steps of 5,000, it gets 25,000 or more. A well with no gas is therefore always shut, even one that could flow by itself.

@@ -1,6 +1,7 @@
 // Looks for the plan with the most oil. It starts with every well shut, and only ever moves to a
 // plan that has passed the check of the rules.
 import parallel
+import ./combinations { every_choice, outcomes }
 import ./company { openings_in_company }
 import ./knapsack { rearrangements }
 import ./network { Network }
@@ -21,7 +22,7 @@ pub fn best_plan(network: Network) -> Plan {
   claim obeys_rules(network, network.platform.gas_capacity(), result)
 
   platform = network.platform
-  explore(network, Limits { gas: platform.gas_capacity(), highest: highest_steps(platform) })
+  best_within(network, Limits { gas: platform.gas_capacity(), highest: highest_steps(platform) })
 }
 
 // The best plan for less gas that can be reached without opening any valve further.
@@ -30,7 +31,7 @@ pub fn best_reduction(network: Network, plan: Plan, gas: Int) -> Plan {
   claim obeys_rules(network, gas, result)
   claim every index, point in result.points { point.steps <= plan.points[index].steps }
 
-  explore(network, Limits { gas, highest: plan.points.map(point => point.steps) })
+  best_within(network, Limits { gas, highest: plan.points.map(point => point.steps) })
 }
 
 spec fn is_within(network: Network, limits: Limits, plan: Plan) -> Bool {
@@ -45,6 +46,30 @@ fn fits(network: Network, limits: Limits, plan: Plan) -> Bool {
   plan.points.size == limits.highest.size
     and (every index, point in plan.points { point.steps <= limits.highest[index] })
     and is_allowed(network, limits.gas, plan)
+}
+
+// Trying every combination finds the most oil by itself. The climbs go first all the same, so that
+// a tie is settled in the same way on a small platform as on a large one.
+fn best_within(network: Network, limits: Limits) -> Plan {
+  proved require limits.gas >= 0, limits.highest.size == network.platform.wells.size
+  claim is_within(network, limits, result)
+
+  found = explore(network, limits)
+  choices = every_choice(network.platform, limits.highest) else return found
+  best_of(network, limits, outcomes(network, limits.gas, choices), found)
+}
+
+// The plan that fits with the most oil, and then the least gas, if it has more oil than `found`.
+fn best_of(network: Network, limits: Limits, plans: [Plan], found: Plan) -> Plan {
+  proved require is_within(network, limits, found)
+  claim is_within(network, limits, result)
+
+  platform = network.platform
+  better = plans
+    .filter(plan => plan.oil(platform) > found.oil(platform))
+    .sorted_by(plan => (-plan.oil(platform), plan.gas(platform)))
+  at = parallel.find_where(better, plan => fits(network, limits, plan)) else return found
+  better[at]
 }
 
 // A well that has to stay open, or stay shut, for one climb.

@@ -6,8 +6,20 @@ import ./samples {
   case_file, deep_water_platform, platform_of, random_platform, tired_well, weak_wells_platform,
 }
 
+fn steps_of(plan: Plan) -> List<Size> { plan.points.map(point => point.steps) }
+
+// What the climbs find by themselves. Large platforms rely on them, but only small ones can show
+// how well they do.
+fn climbed(network: Network, gas: Int, highest: [Size]) -> Plan {
+  explore(network, Limits { gas, highest })
+}
+
+// The climbs have to find it too.
 fn best_steps(platform: Platform) -> List<Size> {
-  best_plan(Network(platform)).points.map(point => point.steps)
+  network = Network(platform)
+  plan = best_plan(network)
+  expect climbed(network, platform.gas_capacity(), highest_steps(platform)) == plan
+  steps_of(plan)
 }
 
 test "like wells get like shares" {
@@ -124,8 +136,10 @@ fn most_oil(network: Network, gas: Int, highest: [Size]) -> Int {
 
 fn expect_the_best(seed: Int, wells: Size, settings: Size) {
   network = Network(random_platform(u64(seed), wells, settings))
-  expect best_plan(network).oil(network.platform)
-    == most_oil(network, network.platform.gas_capacity(), List.filled(wells, settings))
+  platform = network.platform
+  most = most_oil(network, platform.gas_capacity(), List.filled(wells, settings))
+  expect best_plan(network).oil(platform) == most
+  expect climbed(network, platform.gas_capacity(), highest_steps(platform)).oil(platform) == most
 }
 
 test "on small platforms, it finds as much oil as trying everything does" {
@@ -138,18 +152,18 @@ test "it finds the best plan where the first wells that it opens crowd out bette
   expect_the_best(each(24, 61, 103, 105), 5, 6)
 }
 
-// Here two valves' effects are far from adding up, so the search misses the best on a few.
-test "under a tall riser, it never shuts every well if some could flow, and loses little oil" {
+// Here two valves' effects are far from adding up, so the climbs miss the best on a few.
+test "under a tall riser, the climbs don't shut every well if some could flow, and lose little" {
   set_time_limit(120s)
   var found = 0, possible = 0
   for seed in 0..60 {
     network = Network(weak_wells_platform(u64(seed), 3))
     platform = network.platform
-    plan = best_plan(network)
-    gas = plan.gas(platform) * 3 / 4
+    plan = climbed(network, platform.gas_capacity(), highest_steps(platform))
+    (gas, planned) = (plan.gas(platform) * 3 / 4, steps_of(plan))
     for (chosen, most) in [
       (plan, most_oil(network, platform.gas_capacity(), [4, 4, 4])),
-      (best_reduction(network, plan, gas), most_oil(network, gas, plan.points.map(at => at.steps))),
+      (climbed(network, gas, planned), most_oil(network, gas, planned)),
     ] {
       expect (chosen.oil(platform) > 0) == (most > 0)
       found += chosen.oil(platform)
@@ -160,14 +174,19 @@ test "under a tall riser, it never shuts every well if some could flow, and lose
   expect found * 100 >= possible * 99
 }
 
-test "with no maximums and gas to spare, it does as well as trying every modest setting does" {
+test "the climbs start a cutback from the company that gives the most oil" {
+  network = Network(platform.parse(case_file("company_order.json")))
+  expect steps_of(climbed(network, 120_000, [4, 4, 4])) == [4, 0, 2]
+}
+
+test "with no maximums and gas to spare, the climbs do as well as trying every modest setting" {
   set_time_limit(120s)
   (wells, settings) = each<(Size, Size)>((1, 60), (2, 12))
   var drawn = random_platform(u64(each(0..25)), wells, settings)
   drawn.compressors = [Compressor { name: "K", capacity_sm3d: 6_000_000 }]
   for edit well in drawn.wells { well.max_injection_sm3d = none }
   network = Network(drawn)
-  expect best_plan(network).oil(drawn)
+  expect climbed(network, drawn.gas_capacity(), highest_steps(drawn)).oil(drawn)
     >= most_oil(network, drawn.gas_capacity(), List.filled(wells, settings))
 }
 
@@ -175,9 +194,10 @@ test "with half the gas, it finds as much oil as trying every way to turn valves
   set_time_limit(120s)
   network = Network(random_platform(u64(each(0..40)), 5, 6))
   plan = best_plan(network)
-  gas = plan.gas(network.platform) / 2
-  expect best_reduction(network, plan, gas).oil(network.platform)
-    == most_oil(network, gas, plan.points.map(point => point.steps))
+  (gas, planned) = (plan.gas(network.platform) / 2, steps_of(plan))
+  most = most_oil(network, gas, planned)
+  expect best_reduction(network, plan, gas).oil(network.platform) == most
+  expect climbed(network, gas, planned).oil(network.platform) == most
 }
 
 test "each cutback ends with as much oil as the other compressor's gas allows" {
@@ -188,7 +208,7 @@ test "each cutback ends with as much oil as the other compressor's gas allows" {
   for index, cutback in cutbacks(network, plan) {
     gas_left = platform.compressors[1 - index].capacity_sm3d
     expect (cutback.stages.last() else plan).oil(platform)
-      == most_oil(network, gas_left, plan.points.map(point => point.steps))
+      == most_oil(network, gas_left, steps_of(plan))
   }
 }
 
@@ -205,7 +225,7 @@ test "with few combinations, no allowed plan beats the plan, or the end of a cut
   for index, cutback in cutbacks(network, plan) {
     gas_left = platform.compressors[1 - index].capacity_sm3d
     expect (cutback.stages.last() else plan).oil(platform)
-      == most_oil(network, gas_left, plan.points.map(point => point.steps))
+      == most_oil(network, gas_left, steps_of(plan))
   }
 }
 
@@ -218,7 +238,7 @@ fn five_thousand_ways() -> Platform {
 
 test "with just 5,000 combinations, the plan is still the best" {
   set_time_limit(120s)
-  expect best_steps(five_thousand_ways()) == [69, 71, 80]
+  expect steps_of(best_plan(Network(five_thousand_ways()))) == [69, 71, 80]
 }
 
 test "a cutback counts only the steps up to the plan's, however many the valves have" {
@@ -226,7 +246,7 @@ test "a cutback counts only the steps up to the plan's, however many the valves 
   var roomy = five_thousand_ways()
   for edit well in roomy.wells { well.max_injection_sm3d = none }
   from = Plan { points: List.filled(3, plan.Point { steps: 80, liters: 1 }) }
-  expect best_reduction(Network(roomy), from, 220_000).points.map(at => at.steps) == [69, 71, 80]
+  expect steps_of(best_reduction(Network(roomy), from, 220_000)) == [69, 71, 80]
 }
 
 test "in each plan and stage, the wells come back when they're all disturbed at once" {

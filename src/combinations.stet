@@ -1,0 +1,57 @@
+// Solves every combination of valve settings, where there are few enough.
+import parallel
+import ./balance { Curves, Setting, rebalance }
+import ./network { Network }
+import ./plan { Plan, all_shut }
+import ./platform { Platform }
+import ./survey { lowest_steps }
+
+// README.md promises the most oil up to this many.
+const most_combinations = 5000
+
+// For each well, the steps that it may be given.
+pub type Choices = List<List<Size>>
+
+// Shut, and each step from a well's lowest to its `highest`. Returns none if those make too many
+// combinations.
+pub fn every_choice(platform: Platform, highest: [Size]) -> Choices? {
+  var choices = Choices(), count = 1
+  for well, top in highest {
+    lowest = lowest_steps(platform, platform.wells[well])
+    open = max(top - lowest + 1, 0)
+    count *= open + 1
+    if count > most_combinations { return none }
+    choices.push([Size(0)] + List.filled_by(open, at => Size(lowest + at)))
+  }
+
+  choices
+}
+
+// Every way to make one choice for each well.
+pub fn combinations(choices: Choices) -> List<List<Size>> {
+  var made: List<List<Size>> = [[]]
+  for own in choices {
+    made = made.flat_map(start => own.map(steps => start + [steps]))
+  }
+
+  made
+}
+
+// What each combination that's within the gas leads to. The plans haven't been checked against the
+// rules.
+pub fn outcomes(network: Network, gas: Int, choices: Choices) -> List<Plan> {
+  step = network.platform.valve_step_sm3d
+  var curves = Curves()
+  for well, own in choices {
+    within = own.filter(steps => steps * step <= gas)
+    curves.prepare(network, within.map(steps => Setting { well, steps }))
+  }
+
+  affordable = combinations(choices).filter(steps => steps.sum() * step <= gas)
+  parallel
+    .map(affordable, steps => {
+      settings = List.filled_by(steps.size, well => Setting { well, steps: steps[well] })
+      rebalance(network, curves, all_shut(network), settings)
+    })
+    .filter_map(plan => copy plan)
+}
