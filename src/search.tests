@@ -229,6 +229,13 @@ test "with few combinations, no allowed plan beats the plan, or the end of a cut
   }
 }
 
+test "two wells are opened together where one of them only just flows" {
+  var weak = weak_wells_platform(16, 3)
+  _ = weak.wells.remove(1)
+  for edit well in weak.wells { well.max_injection_sm3d = 90_000 }
+  expect steps_of(best_plan(Network(weak))) == [3, 3]
+}
+
 // Three wells that only flow together, with 25, 20 and 10 choices up to 80 steps.
 fn five_thousand_ways() -> Platform {
   var fine = Platform { ..platform.parse(case_file("all_shut.json")), valve_step_sm3d: 1000 }
