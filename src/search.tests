@@ -1,4 +1,5 @@
 import ./balance { Curves, Setting, balance }
+import ./curve { Curve, trace_curve }
 import ./cutback { cutbacks }
 import ./plain { field_of, rates_of }
 import ./platform { Compressor, Pipeline, Platform, Well }
@@ -226,6 +227,82 @@ test "with few combinations, no allowed plan beats the plan, or the end of a cut
     gas_left = platform.compressors[1 - index].capacity_sm3d
     expect (cutback.stages.last() else plan).oil(platform)
       == most_oil(network, gas_left, steps_of(plan))
+  }
+}
+
+// The plans in which wells on one riser balance at these steps. It tries the riser at pressures
+// all the way up to the most that they can stand, so it doesn't rely on the program's solver.
+fn scanned_plans(network: Network, curves: [Curve?], steps: [Size]) -> List<Plan> {
+  if curves.count(curve => curve is not none) < steps.count(each => each > 0) { return [] }
+  top = curves.filter_map(curve => curve?.highest_bar()).min() else return []
+  bars = List.filled_by(
+    101,
+    at => top - (top - network.platform.separator_bar) * (F64(at) / 100.0).powi(2),
+  )
+  heavy = bars.map(bar => is_heavier_than(network, plan_against(curves, steps, bar), bar))
+  List.filled_by(100, at => at).filter(at => heavy[at] != heavy[at + 1]).map(at => {
+    var near = bars[at], far = bars[at + 1]
+    for _ in 0..20 {
+      bar = (near + far) / 2.0
+      is_heavy = is_heavier_than(network, plan_against(curves, steps, bar), bar)
+      if is_heavy == heavy[at] { near = bar } else { far = bar }
+    }
+
+    plan_against(curves, steps, near)
+  })
+}
+
+fn plan_against(curves: [Curve?], steps: [Size], bar: F64) -> Plan {
+  Plan {
+    points: List.filled_by(steps.size, well => {
+      liters =
+        ((curves[well]?.liquid_at(bar) else 0.0) * 1000.0).round().to_int() else panic("a rate")
+      plan.Point { steps: steps[well], liters }
+    }),
+  }
+}
+
+fn is_heavier_than(network: Network, plan: Plan, bar: F64) -> Bool {
+  riser = network.systems[0]
+  riser.pressures(plan.streams(network, riser))[1] > bar
+}
+
+fn on_one_riser(take drawn: Platform) -> Platform {
+  drawn.pipelines.truncate(1)
+  for edit well in drawn.wells { well.pipeline = drawn.pipelines[0].name }
+  drawn.compressors = [Compressor { name: "K", capacity_sm3d: 1_000_000 }]
+  Platform { ..drawn, water_limit_sm3d: 100_000 }
+}
+
+// From 16 on, the weak wells include one that only just flows at some setting. The gassy ones have
+// a balance that's only just stable, which a solver is slow to reach.
+test "wherever a scan of the riser's pressure finds an allowed plan, the search gives as much" {
+  set_time_limit(120s)
+  drawn = each(
+    weak_wells_platform(u64(each(1, 3, 6, 16, 46, 103, 179, 292)), 3),
+    deep_water_platform(1164, 3),
+  )
+
+  network = Network(on_one_riser(drawn))
+  platform = network.platform
+  gas = platform.gas_capacity()
+  traced = network.models.map(model => List.filled_by(5, steps => {
+    if steps == 0 { return none }
+    trace_curve(model, F64(steps * platform.valve_step_sm3d), platform.separator_bar)
+  }))
+
+  for number in 0..125 {
+    steps = [number % 5, number / 5 % 5, number / 25].map(digit => Size(digit))
+    for plan in scanned_plans(
+      network,
+      List.filled_by(3, well => copy traced[well][steps[well]]),
+      steps,
+    ) {
+      if not is_allowed(network, gas, plan) { continue }
+
+      // Two solvers may differ by a few liters, so this allows 0.01 Sm3/d.
+      expect best_reduction(network, plan, gas).oil(platform) >= plan.oil(platform) - 100_000
+    }
   }
 }
 
