@@ -3,10 +3,11 @@ import parallel
 import ./curve { Curve, trace_curve }
 import ./flow { Stream }
 import ./network { Network, System }
-import ./plan { Plan, Point, shut }
+import ./plan { Plan, Point, all_shut, shut }
 
 const tolerance_bar = 0.0001
-const max_iterations = 200
+const usual_iterations = 200
+const patient_iterations = 5000
 
 pub data Setting { well: Size, steps: Size }
 
@@ -47,12 +48,60 @@ pub fn rebalance(network: Network, curves: Curves, plan: Plan, settings: [Settin
   next
 }
 
+// The plan in which every well that has steps flows, if there is one. Their curves have to be
+// prepared.
+pub fn all_flowing(network: Network, curves: Curves, steps: [Size]) -> Plan? {
+  var plan = all_shut(network)
+  for system in network.systems {
+    own = system.members.map(member => steps[member.well])
+    sources = sources_of(network, curves, system, own)
+    if sources.size < own.count(each => each > 0) { return none }
+    bars = try hold_open(network, system, sources)
+    for at, point in points_at(sources, bars, own) { plan.points[system.members[at].well] = point }
+  }
+
+  plan
+}
+
+// Pressures at which all of these wells flow, if there are any.
+//
+// Where a well only just flows, a guess can jump past the end of its curve and settle there. And
+// where wells are only just stable together, the guesses creep. So a second try keeps each node's
+// pressure within what its wells can stand, and goes on for longer.
+fn hold_open(network: Network, system: System, sources: [Source]) -> List<F64>? {
+  free = settle(network, system, sources)
+  if free is some(bars) and sources.all(source => source.overload(bars) <= 0.0) { return bars }
+
+  var ceilings = List.filled(system.lines.size + 1, F64.infinity())
+  for source in sources {
+    ceilings[source.node] = min(ceilings[source.node], source.curve.highest_bar())
+  }
+
+  bars = try settle(network, system, sources, ceilings, patient_iterations)
+  if sources.any(source => source.overload(bars) >= -tolerance_bar) { none } else { bars }
+}
+
 // An open well, as the solver sees it.
 type Source { member: Size, node: Size, well: Size, gas: F64, curve: read Curve }
 
 // Returns a point for each member, given its steps, whose curves have to be prepared. A well that
 // can't flow comes back shut. Returns none if the system doesn't settle.
 pub fn balance(network: Network, curves: Curves, system: System, steps: [Size]) -> List<Point>? {
+  var sources = sources_of(network, curves, system, steps)
+
+  // Shutting the most overpowered well eases the others, so they're shut one at a time.
+  var bars = try settle(network, system, sources)
+  while sources.find_max_by(source => source.overload(bars)) is some(worst)
+      and sources[worst].overload(bars) > 0.0 {
+    _ = sources.remove(worst)
+    bars = try settle(network, system, sources)
+  }
+
+  points_at(sources, bars, steps)
+}
+
+// The members that could flow at these steps against the separator alone.
+fn sources_of(network: Network, curves: Curves, system: System, steps: [Size]) -> List<Source> {
   var sources = List<Source>()
   for index, member in system.members {
     if steps[index] == 0 { continue }
@@ -64,15 +113,11 @@ pub fn balance(network: Network, curves: Curves, system: System, steps: [Size]) 
     }
   }
 
-  // Shutting the most overpowered well eases the others, so they're shut one at a time.
-  var bars = try settle(network, system, sources)
-  while sources.find_max_by(source => source.overload(bars)) is some(worst)
-      and sources[worst].overload(bars) > 0.0 {
-    _ = sources.remove(worst)
-    bars = try settle(network, system, sources)
-  }
+  sources
+}
 
-  var points = List.filled(system.members.size, shut)
+fn points_at(sources: [Source], bars: [F64], steps: [Size]) -> List<Point> {
+  var points = List.filled(steps.size, shut)
   for source in sources {
     liters = (source.curve.liquid_at(bars[source.node]) * 1000.0).round().to_int(0, 1 << 40)
       else panic("a rate is within its reservoir's bound")
@@ -89,17 +134,25 @@ fn Source.overload(self, bars: [F64]) -> F64 { bars[@node] - @curve.highest_bar(
 // Taking each answer as the next guess would swing ever wider on a narrow line, so a guess moves
 // only part of the way. Aitken's rule picks that part from the last two misses. Where a curve
 // bends sharply that can go round in circles, so each overshoot lowers the most that it may pick.
-fn settle(network: Network, system: System, sources: [Source]) -> List<F64>? {
+// A node's pressure stops at its ceiling, if there are any.
+fn settle(
+  network: Network,
+  system: System,
+  sources: [Source],
+  ceilings: [F64] = [],
+  iterations: Int = usual_iterations,
+) -> List<F64>? {
   var bars = List.filled(system.lines.size + 1, system.separator_bar)
   var streams = List.filled(system.members.size, Stream {})
   var last_misses = List<F64>(), part = 0.5, most = 1.0
-  for _ in 0..max_iterations {
+  for _ in 0..iterations {
     for source in sources {
       liquid = source.curve.liquid_at(bars[source.node])
       streams[source.member] = network.models[source.well].stream(source.gas, liquid)
     }
 
     var misses = system.pressures(streams)
+    for node, ceiling in ceilings { misses[node] = min(misses[node], ceiling) }
     for node, bar in bars { misses[node] -= bar }
     if misses.all(miss => miss.abs() <= tolerance_bar) { return bars }
     if not last_misses.is_empty() {

@@ -73,3 +73,13 @@ test "every setting settles for weak wells under a tall riser" {
     expect balance(network, curves, network.systems[0], steps) is not none
   }
 }
+
+test "a combination has no plan if one of its open wells would be overpowered, or is dead" {
+  strong = Well { ..tired_well("A"), reservoir_bar: 400.0, injection_depth_m: 500.0 }
+  weak = Well { ..tired_well("B"), reservoir_bar: each(110.0, 20.0) }
+  network = sharing_a_line(80.0, [strong, weak])
+  var curves = Curves()
+  curves.prepare(network, [Setting { well: 0, steps: 6 }, Setting { well: 1, steps: 4 }])
+  expect all_flowing(network, curves, [6, 4]) is none
+  expect all_flowing(network, curves, [6, 0]) == Plan { points: balance_first(network, [6, 0]) }
+}

@@ -1,8 +1,8 @@
 // Solves every combination of valve settings, where there are few enough.
 import parallel
-import ./balance { Curves, Setting, rebalance }
+import ./balance { Curves, Setting, all_flowing }
 import ./network { Network }
-import ./plan { Plan, all_shut }
+import ./plan { Plan }
 import ./platform { Platform }
 import ./survey { lowest_steps }
 
@@ -37,8 +37,8 @@ pub fn combinations(choices: Choices) -> List<List<Size>> {
   made
 }
 
-// What each combination that's within the gas leads to. The plans haven't been checked against the
-// rules.
+// The plan for each combination that's within the gas, and whose open wells all flow. They haven't
+// been checked against the rules.
 pub fn outcomes(network: Network, gas: Int, choices: Choices) -> List<Plan> {
   step = network.platform.valve_step_sm3d
   var curves = Curves()
@@ -49,9 +49,6 @@ pub fn outcomes(network: Network, gas: Int, choices: Choices) -> List<Plan> {
 
   affordable = combinations(choices).filter(steps => steps.sum() * step <= gas)
   parallel
-    .map(affordable, steps => {
-      settings = List.filled_by(steps.size, well => Setting { well, steps: steps[well] })
-      rebalance(network, curves, all_shut(network), settings)
-    })
+    .map(affordable, steps => all_flowing(network, curves, steps))
     .filter_map(plan => copy plan)
 }

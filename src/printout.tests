@@ -1,8 +1,7 @@
 // Reads a printed report as an operator would, and checks it against the platform's file.
-import ./balance { Curves, Setting, rebalance }
+import ./balance { Curves, Setting, all_flowing }
 import ./network { Network }
 import ./plain { Field, rates_of }
-import ./plan { all_shut }
 import ./platform { Compressor, Platform }
 
 // A section of the report, as the words on each of its lines.
@@ -33,7 +32,7 @@ fn outcome_at(platform: Platform, steps: [Size]) -> Outcome {
   settings = List.filled_by(steps.size, well => Setting { well, steps: steps[well] })
   var curves = Curves()
   curves.prepare(network, settings)
-  rates = rates_of(rebalance(network, curves, all_shut(network), settings) else panic("it settles"))
+  rates = rates_of(all_flowing(network, curves, steps) else panic("the open wells flow"))
   field = Field(platform, steps)
   expect field.surpluses(rates).all(bar => bar.abs() <= 0.05) and not field.can_run_away(rates)
 
