@@ -62,6 +62,15 @@ test "three wells on one riser get the plan and the cutbacks with the most oil" 
   expect_report(each("all_shut", "narrow_window", "one_opened", "deep_cutback", "short_riser"))
 }
 
+test "finer valves give those wells no less oil, since the same settings are still open to them" {
+  set_time_limit(120s)
+  (name, least) = each(("all_shut", 87.6), ("one_opened", 151.3), ("narrow_window", 58.2))
+  fine = Platform { ..platform.parse(case_file("{name}.json")), valve_step_sm3d: 1000 }
+  printed = answer(json.encode(fine))
+  _ = expect_true_to(fine, printed)
+  expect printed.words().get(1)?.to_float() is some(oil) and oil >= least
+}
+
 test "a cutback keeps the best of the companies that can still flow" {
   expect_report("company_order")
 }
