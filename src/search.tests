@@ -313,6 +313,27 @@ test "two wells are opened together where one of them only just flows" {
   expect steps_of(best_plan(Network(weak))) == [3, 3]
 }
 
+// Weak wells with the least gas at which the best plan opens several of them.
+fn barely_enough_gas(seed: u64) -> Platform {
+  var weak = weak_wells_platform(seed, 3)
+  for steps in 2..=12 {
+    weak.compressors = [Compressor { name: "K", capacity_sm3d: steps * weak.valve_step_sm3d }]
+    if best_plan(Network(weak)).points.count(point => point.steps > 0) >= 2 { return weak }
+  }
+
+  panic("with this seed, several wells can flow")
+}
+
+// That isn't promised, and fails on about 1 in 50 that are drawn like this. The climbs by
+// themselves fall short on each of these.
+test "with too many combinations, weak wells still give as much as they do with coarser valves" {
+  set_time_limit(120s)
+  coarse = barely_enough_gas(u64(each(33, 71, 86, 111, 145, 159)))
+  fine = Platform { ..coarse, valve_step_sm3d: coarse.valve_step_sm3d / 10 }
+  expect every_choice(fine, highest_steps(fine)) is none
+  expect best_plan(Network(fine)).oil(fine) >= best_plan(Network(coarse)).oil(coarse)
+}
+
 // Three wells that only flow together, with 25, 20 and 10 choices up to 80 steps.
 fn five_thousand_ways() -> Platform {
   var fine = Platform { ..platform.parse(case_file("all_shut.json")), valve_step_sm3d: 1000 }
