@@ -15,16 +15,23 @@ pub type Choices = List<List<Size>>
 // Shut, and each step from a well's lowest to its `highest`. Returns none if those make too many
 // combinations.
 pub fn every_choice(platform: Platform, highest: [Size]) -> Choices? {
-  var choices = Choices(), count = 1
-  for well, top in highest {
-    lowest = lowest_steps(platform, platform.wells[well])
-    open = max(top - lowest + 1, 0)
-    count *= open + 1
-    if count > most_combinations { return none }
-    choices.push([Size(0)] + List.filled_by(open, at => Size(lowest + at)))
+  lowest = platform.wells.map(well => lowest_steps(platform, well))
+  counts = List.filled_by(highest.size, well => 1 + max(highest[well] - lowest[well] + 1, 0))
+  if not make_at_most(counts, most_combinations) { return none }
+  List.filled_by(counts.size, well => {
+    List.filled_by(counts[well], at => if at == 0 { Size(0) } else { Size(lowest[well] + at - 1) })
+  })
+}
+
+// Whether wells with these numbers of choices make at most `most` combinations.
+pub fn make_at_most(counts: [Int], most: Int) -> Bool {
+  var product = 1
+  for count in counts {
+    if count > most / product { return false }
+    product *= count
   }
 
-  choices
+  true
 }
 
 // Every way to make one choice for each well.

@@ -1,17 +1,22 @@
 // Looks for the plan with the most oil. It starts with every well shut, and only ever moves to a
-// plan that has passed the check of the rules.
+// plan that has passed the check of the rules. Where it can, it tries every combination of
+// settings.
 import parallel
 import ./combinations { every_choice, outcomes }
 import ./company { openings_in_company }
 import ./knapsack { rearrangements }
-import ./network { Network }
+import ./network { Network, System }
 import ./plan { Plan, all_shut, is_allowed, obeys_rules, shut }
 import ./propose { Proposal, room_left, small_changes }
+import ./rough { rough_plans }
 import ./survey { Menu, Surveyor, highest_steps }
 
 const rearrangements_tried = 40
 
-// No more wells are pinned once surveys have listed this many moves. It's a count and not a time,
+// How many combinations a rough look tries, between all of a platform's systems.
+const rough_budget = 1000
+
+// No more climbs are started once surveys have listed this many moves. It's a count and not a time,
 // so that a file gives the same plan on any machine.
 const effort_limit = 200_000
 
@@ -54,9 +59,13 @@ fn best_within(network: Network, limits: Limits) -> Plan {
   proved require limits.gas >= 0, limits.highest.size == network.platform.wells.size
   claim is_within(network, limits, result)
 
-  found = explore(network, limits)
-  choices = every_choice(network.platform, limits.highest) else return found
-  best_of(network, limits, outcomes(network, limits.gas, choices), found)
+  var surveyor = Surveyor(limits.highest)
+  found = explore(network, limits, edit surveyor)
+  if every_choice(network.platform, limits.highest) is some(choices) {
+    best_of(network, limits, outcomes(network, limits.gas, choices), found)
+  } else {
+    regroup(network, limits, edit surveyor, found)
+  }
 }
 
 // The plan that fits with the most oil, and then the least gas, if it has more oil than `found`.
@@ -78,11 +87,10 @@ data Pin { well: Size, is_open: Bool }
 // Wells on one pipeline can crowd each other out, so a plan that no proposal improves may still
 // have the wrong ones open. This pins each well the other way in turn, and lets the rest adjust to
 // that.
-fn explore(network: Network, limits: Limits) -> Plan {
+fn explore(network: Network, limits: Limits, edit surveyor: Surveyor) -> Plan {
   proved require limits.gas >= 0, limits.highest.size == network.platform.wells.size
   claim is_within(network, limits, result)
 
-  var surveyor = Surveyor(limits.highest)
   start = all_shut(network)
   wells = pinning_order(network, edit surveyor)
   var best = climb(network, limits, edit surveyor, start, none), turn = 0, last_gain = 0
@@ -129,11 +137,7 @@ fn fresh_starts(
 ) -> List<Plan> {
   claim every fresh in result { is_within(network, limits, fresh) }
 
-  var cleared = copy plan
-  for member in network.systems[network.system_of[pin.well]].members {
-    cleared.points[member.well] = shut
-  }
-
+  cleared = without_system(plan, network.systems[network.system_of[pin.well]])
   if not pin.is_open { return [cleared].filter(each => fits(network, limits, each)) }
 
   // If the other systems leave the well no room, they have to start again too.
@@ -152,6 +156,36 @@ fn fresh_starts(
   }
 
   []
+}
+
+fn without_system(take plan: Plan, system: System) -> Plan {
+  for member in system.members { plan.points[member.well] = shut }
+  plan
+}
+
+// Climbs again from the best rough plan for each system of several wells: once with what the other
+// systems leave it, and once with the first call on the gas and the water handling.
+fn regroup(network: Network, limits: Limits, edit surveyor: Surveyor, take found: Plan) -> Plan {
+  proved require limits.gas >= 0, is_within(network, limits, found)
+  claim is_within(network, limits, result)
+
+  systems = network.systems.filter(system => system.members.size > 1)
+  closed = all_shut(network)
+  var best = found
+  for system in systems {
+    var bases: List<Plan> = [without_system(best, system), closed]
+    bases.dedup()
+    for base in bases {
+      if surveyor.moves_listed >= effort_limit { return best }
+      plans =
+        rough_plans(network, edit surveyor, limits.gas, base, system, rough_budget / systems.size)
+      if plans.is_empty() { continue }
+      next = climb(network, limits, edit surveyor, best_of(network, limits, plans, closed), none)
+      if next.oil(network.platform) > best.oil(network.platform) { best = next }
+    }
+  }
+
+  best
 }
 
 // Improves the plan until no proposal does.

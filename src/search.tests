@@ -12,7 +12,8 @@ fn steps_of(plan: Plan) -> List<Size> { plan.points.map(point => point.steps) }
 // What the climbs find by themselves. Large platforms rely on them, but only small ones can show
 // how well they do.
 fn climbed(network: Network, gas: Int, highest: [Size]) -> Plan {
-  explore(network, Limits { gas, highest })
+  var surveyor = Surveyor(highest)
+  explore(network, Limits { gas, highest }, edit surveyor)
 }
 
 // The climbs have to find it too.
@@ -332,6 +333,17 @@ test "with too many combinations, weak wells still give as much as they do with 
   fine = Platform { ..coarse, valve_step_sm3d: coarse.valve_step_sm3d / 10 }
   expect every_choice(fine, highest_steps(fine)) is none
   expect best_plan(Network(fine)).oil(fine) >= best_plan(Network(coarse)).oil(coarse)
+}
+
+// The rough look has to leave the first riser open, and the well beside them, to open the second.
+test "weak wells are opened on each of two risers, beside a well that flows alone" {
+  set_time_limit(120s)
+  var twice = Platform { ..platform.parse(case_file("all_shut.json")), valve_step_sm3d: 5000 }
+  twice.pipelines.push(Pipeline { ..twice.pipelines[0], name: "Other" })
+  twice.wells += twice.wells.map(well => Well { ..well, name: "{well.name}2", pipeline: "Other" })
+  twice.wells.push(Well { ..tired_well(), water_fraction: 0.1, max_injection_sm3d: 20_000 })
+  twice.compressors = [Compressor { name: "K", capacity_sm3d: 460_000 }]
+  expect best_plan(Network(twice)).points.all(point => point.steps > 0)
 }
 
 // Three wells that only flow together, with 25, 20 and 10 choices up to 80 steps.

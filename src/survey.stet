@@ -176,7 +176,11 @@ fn steps_to_try(lowest: Int, highest: Size, now: Size) -> List<Size> {
   steps.filter(each => each != now).map(each => Size(each))
 }
 
-// The settings have to come from surveys, or from plans that were surveyed.
+pub fn Surveyor.prepare(edit self, network: Network, settings: [Setting]) {
+  @curves.prepare(network, settings)
+}
+
+// The settings have to be prepared, or to come from surveys or from plans that were surveyed.
 pub fn Surveyor.turned(self, network: Network, plan: Plan, settings: [Setting]) -> Plan? {
   rebalance(network, @curves, plan, settings)
 }
