@@ -27,7 +27,28 @@ pub fn best_plan(network: Network) -> Plan {
   claim obeys_rules(network, network.platform.gas_capacity(), result)
 
   platform = network.platform
-  best_within(network, Limits { gas: platform.gas_capacity(), highest: highest_steps(platform) })
+  limits = Limits { gas: platform.gas_capacity(), highest: highest_steps(platform) }
+  found = best_within(network, limits)
+  if every_choice(platform, limits.highest) is none {
+    unbeaten_from_below(network, limits, found)
+  } else {
+    found
+  }
+}
+
+// A cutback with nothing to cut ends at the plan itself. So where the ways to turn the plan down
+// are few, none of them may have more oil.
+fn unbeaten_from_below(network: Network, limits: Limits, take found: Plan) -> Plan {
+  proved require is_within(network, limits, found)
+  claim is_within(network, limits, result)
+
+  var surveyor = Surveyor(limits.highest), best = found
+  loop {
+    choices = every_choice(network.platform, best.points.map(point => point.steps)) else return best
+    lower = best_of(network, limits, outcomes(network, limits.gas, choices), best)
+    if lower == best { return best }
+    best = climb(network, limits, edit surveyor, lower, none)
+  }
 }
 
 // The best plan for less gas that can be reached without opening any valve further.

@@ -366,6 +366,19 @@ test "a cutback counts only the steps up to the plan's, however many the valves 
   expect steps_of(best_reduction(Network(roomy), from, 220_000)) == [69, 71, 80]
 }
 
+// No search has been seen to end at such a plan, so this makes one.
+test "a plan that would give more oil if it were turned down doesn't stand" {
+  narrow = Well { ..tired_well(), tubing_mm: 50.0, max_injection_sm3d: none }
+  network = Network(platform_of([narrow]))
+  var curves = Curves()
+  curves.prepare(network, [Setting { well: 0, steps: 20 }])
+  choked = balance.all_flowing(network, curves, [20]) else panic("it flows")
+  limits = Limits { gas: 200_000, highest: [20] }
+  expect fits(network, limits, choked)
+  expect best_plan(network) != choked
+  expect unbeaten_from_below(network, limits, choked) == best_plan(network)
+}
+
 test "in each plan and stage, the wells come back when they're all disturbed at once" {
   set_time_limit(120s)
   seed = u64(each(0..12))
