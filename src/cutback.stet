@@ -5,7 +5,7 @@
 import ./balance { Curves, Setting, rebalance }
 import ./network { Network }
 import ./plan { Plan, is_allowed, obeys_rules }
-import ./search { best_reduction }
+import ./search { best_reduction, is_unbeaten }
 
 // The plans to pass through, in order. There are none if the other compressors are enough.
 pub data Cutback { stages: List<Plan> }
@@ -71,12 +71,23 @@ spec fn turns_one_at_most(before: Plan, after: Plan) -> Bool {
   }
 }
 
+// Rule 6, for a cutback that has something to cut. `best_plan` claims it for one that hasn't.
+spec fn keeps_the_most(network: Network, plan: Plan, gas_left: Int, cutback: Cutback) -> Bool {
+  opaque
+
+  if cutback.stages.last() is some(end) {
+    is_unbeaten(network, gas_left, plan.points.map(point => point.steps), end)
+  } else {
+    true
+  }
+}
+
 // There's a safe cutback for the loss of each compressor, in the platform's order.
 pub spec fn covers_every_loss(network: Network, plan: Plan, cutbacks: [Cutback]) -> Bool {
   compressors = network.platform.compressors
   cutbacks.size == compressors.size and every index, cutback in cutbacks {
     gas_left = compressors.without(index).sum(other => other.capacity_sm3d)
-    is_safe(network, plan, gas_left, cutback)
+    is_safe(network, plan, gas_left, cutback) and keeps_the_most(network, plan, gas_left, cutback)
   }
 }
 
@@ -88,12 +99,8 @@ pub fn cutbacks(network: Network, plan: Plan) -> List<Cutback> {
   var found = List<Cutback>()
   for index, lost in compressors {
     invariant found.size == index and every at, cutback in found {
-      is_safe(
-        network,
-        plan,
-        network.platform.gas_capacity() - compressors[at].capacity_sm3d,
-        cutback,
-      )
+      gas_left = network.platform.gas_capacity() - compressors[at].capacity_sm3d
+      is_safe(network, plan, gas_left, cutback) and keeps_the_most(network, plan, gas_left, cutback)
     }
 
     twin = compressors[..index].find_where(other => other.capacity_sm3d == lost.capacity_sm3d)
@@ -113,6 +120,7 @@ fn cut_back(network: Network, plan: Plan, gas_left: Int) -> Cutback {
   proved require obeys_rules(network, network.platform.gas_capacity(), plan)
   proved require 0 <= gas_left <= network.platform.gas_capacity()
   claim is_safe(network, plan, gas_left, result)
+  claim keeps_the_most(network, plan, gas_left, result)
 
   if plan.gas(network.platform) <= gas_left { return Cutback { stages: [] } }
   target = best_reduction(network, plan, gas_left)

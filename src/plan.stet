@@ -59,7 +59,7 @@ spec fn exact_water(platform: Platform, plan: Plan) -> Int {
 }
 
 // Whatever of the liquid isn't water, in the same units.
-spec fn exact_oil(platform: Platform, plan: Plan) -> Int {
+pub spec fn exact_oil(platform: Platform, plan: Plan) -> Int {
   range_list(0, min(plan.points.size, platform.wells.size)).sum(index => {
     plan.points[index].liters * (10_000 - platform.wells[index].water_fraction.units)
   })

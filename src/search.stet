@@ -2,11 +2,11 @@
 // plan that has passed the check of the rules. Where it can, it tries every combination of
 // settings.
 import parallel
-import ./combinations { every_choice, outcomes }
+import ./combinations { combination_count, every_choice, every_outcome, outcome }
 import ./company { openings_in_company }
 import ./knapsack { rearrangements }
 import ./network { Network, System }
-import ./plan { Plan, all_shut, is_allowed, obeys_rules, shut }
+import ./plan { Plan, all_shut, exact_oil, is_allowed, obeys_rules, shut }
 import ./propose { Proposal, room_left, small_changes }
 import ./rough { rough_plans }
 import ./survey { Menu, Surveyor, highest_steps }
@@ -23,8 +23,39 @@ const effort_limit = 200_000
 // The gas that there is, in Sm3/d, and the most steps that each well may get.
 data Limits { gas: Int, highest: List<Size> }
 
+// Rule 6: with few enough combinations up to these steps, none leads to an allowed plan that has
+// more oil than this one.
+pub spec fn is_unbeaten(network: Network, gas: Int, highest: [Size], plan: Plan) -> Bool {
+  opaque
+
+  combination_count(network.platform, highest) > 5000 or every steps: List<Size> {
+    if outcome(network, gas, highest, steps) is some(rival)
+        and obeys_rules(network, gas, rival)
+        and rival.points.size == highest.size
+        and (every well, point in rival.points { point.steps <= highest[well] }) {
+      exact_oil(network.platform, rival) <= exact_oil(network.platform, plan)
+    }
+  }
+}
+
 pub fn best_plan(network: Network) -> Plan {
   claim obeys_rules(network, network.platform.gas_capacity(), result)
+  claim is_unbeaten(
+    network,
+    network.platform.gas_capacity(),
+    highest_steps(network.platform),
+    result,
+  )
+
+  // A cutback with nothing to cut ends at the plan itself. Within the limit, the claim above says
+  // more.
+  claim combination_count(network.platform, highest_steps(network.platform)) <= 5000
+    or is_unbeaten(
+      network,
+      network.platform.gas_capacity(),
+      result.points.map(point => point.steps),
+      result,
+    )
 
   platform = network.platform
   limits = Limits { gas: platform.gas_capacity(), highest: highest_steps(platform) }
@@ -36,16 +67,17 @@ pub fn best_plan(network: Network) -> Plan {
   }
 }
 
-// A cutback with nothing to cut ends at the plan itself. So where the ways to turn the plan down
-// are few, none of them may have more oil.
+// Improves the plan until the ways to turn it down are too many to try, or none has more oil.
 fn unbeaten_from_below(network: Network, limits: Limits, take found: Plan) -> Plan {
   proved require is_within(network, limits, found)
   claim is_within(network, limits, result)
+  claim is_unbeaten(network, limits.gas, result.points.map(point => point.steps), result)
 
   var surveyor = Surveyor(limits.highest), best = found
   loop {
-    choices = every_choice(network.platform, best.points.map(point => point.steps)) else return best
-    lower = best_of(network, limits, outcomes(network, limits.gas, choices), best)
+    plans =
+      every_outcome(network, limits.gas, best.points.map(point => point.steps)) else return best
+    lower = best_of(network, limits, plans, best)
     if lower == best { return best }
     best = climb(network, limits, edit surveyor, lower, none)
   }
@@ -56,6 +88,7 @@ pub fn best_reduction(network: Network, plan: Plan, gas: Int) -> Plan {
   proved require gas >= 0, plan.points.size == network.platform.wells.size
   claim obeys_rules(network, gas, result)
   claim every index, point in result.points { point.steps <= plan.points[index].steps }
+  claim is_unbeaten(network, gas, plan.points.map(point => point.steps), result)
 
   best_within(network, Limits { gas, highest: plan.points.map(point => point.steps) })
 }
@@ -79,11 +112,12 @@ fn fits(network: Network, limits: Limits, plan: Plan) -> Bool {
 fn best_within(network: Network, limits: Limits) -> Plan {
   proved require limits.gas >= 0, limits.highest.size == network.platform.wells.size
   claim is_within(network, limits, result)
+  claim is_unbeaten(network, limits.gas, limits.highest, result)
 
   var surveyor = Surveyor(limits.highest)
   found = explore(network, limits, edit surveyor)
-  if every_choice(network.platform, limits.highest) is some(choices) {
-    best_of(network, limits, outcomes(network, limits.gas, choices), found)
+  if every_outcome(network, limits.gas, limits.highest) is some(plans) {
+    best_of(network, limits, plans, found)
   } else {
     regroup(network, limits, edit surveyor, found)
   }
@@ -93,13 +127,30 @@ fn best_within(network: Network, limits: Limits) -> Plan {
 fn best_of(network: Network, limits: Limits, plans: [Plan], found: Plan) -> Plan {
   proved require is_within(network, limits, found)
   claim is_within(network, limits, result)
+  claim exact_oil(network.platform, result) >= exact_oil(network.platform, found)
+  claim every plan in plans {
+    if is_within(network, limits, plan) {
+      exact_oil(network.platform, plan) <= exact_oil(network.platform, result)
+    }
+  }
 
   platform = network.platform
-  better = plans
-    .filter(plan => plan.oil(platform) > found.oil(platform))
-    .sorted_by(plan => (-plan.oil(platform), plan.gas(platform)))
-  at = parallel.find_where(better, plan => fits(network, limits, plan)) else return found
-  better[at]
+  ranked = plans.sorted_by(plan => (-plan.oil(platform), plan.gas(platform)))
+  prove every plan in plans { ranked.has(plan) }
+  prove every i in 0..ranked.size {
+    every j in i..ranked.size {
+      exact_oil(platform, ranked[j]) <= exact_oil(platform, ranked[i])
+    }
+  }
+
+  for at, plan in ranked {
+    invariant every earlier in 0..at { not is_within(network, limits, ranked[earlier]) }
+
+    if plan.oil(platform) <= found.oil(platform) { break }
+    if fits(network, limits, plan) { return plan }
+  }
+
+  found
 }
 
 // A well that has to stay open, or stay shut, for one climb.

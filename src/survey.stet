@@ -142,6 +142,14 @@ pub fn lowest_steps(platform: Platform, well: Well) -> Int {
 
 // For each well, the last step that's within its maximum injection and the compressors' capacity.
 pub fn highest_steps(platform: Platform) -> List<Size> {
+  claim result.size == platform.wells.size and every index, well in platform.wells {
+    capacity = platform.compressors.sum(compressor => compressor.capacity_sm3d)
+    most = min(well.max_injection_sm3d else capacity, capacity)
+    result[index] * platform.valve_step_sm3d
+      <= most
+      < (result[index] + 1) * platform.valve_step_sm3d
+  }
+
   gas = platform.gas_capacity()
   platform.wells.map(well => {
     Size(min(well.max_injection_sm3d else gas, gas) / platform.valve_step_sm3d)
