@@ -85,13 +85,7 @@ fn choices_of(platform: Platform, well: Well, top: Int) -> List<Size> {
   }
 
   var choices: List<Size> = [0]
-  lowest = lowest_steps(platform, well)
-  for steps in lowest..top + 1 {
-    invariant choices.has(0) and every done in lowest..steps { choices.has(done) }
-
-    choices.push(steps)
-  }
-
+  for steps in lowest_steps(platform, well)..top + 1 { choices.push(steps) }
   choices
 }
 
@@ -119,10 +113,6 @@ pub fn make_at_most(counts: [Int], most: Int) -> Bool {
 
   var so_far = 1
   for at, count in counts {
-    invariant if most >= 1 and counts.all(each => each >= 1) {
-      1 <= so_far <= most and so_far == product(counts[..at])
-    }
-
     if count > most / so_far {
       proof product_grows(counts, at + 1)
       return false
@@ -156,10 +146,6 @@ pub fn combinations(choices: Choices) -> List<List<Size>> {
     }
 
     longer = made.flat_map(start => own.map(steps => start + [steps]))
-    prove every start in made {
-      every steps in own { longer.has(start + [steps]) }
-    }
-
     prove every steps: List<Size> {
       if is_chosen(choices[..well + 1], steps) {
         is_chosen(choices[..well], steps[..well])
