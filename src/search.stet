@@ -7,6 +7,7 @@ import ./company { openings_in_company }
 import ./knapsack { rearrangements }
 import ./network { Network, System }
 import ./plan { Plan, all_shut, exact_oil, is_allowed, obeys_rules, shut }
+import ./platform { Platform }
 import ./propose { Proposal, room_left, small_changes }
 import ./rough { rough_plans }
 import ./survey { Menu, Surveyor, highest_steps }
@@ -47,24 +48,31 @@ pub fn best_plan(network: Network) -> Plan {
     result,
   )
 
-  // A cutback with nothing to cut ends at the plan itself. Within the limit, the claim above says
-  // more.
-  claim combination_count(network.platform, highest_steps(network.platform)) <= 5000
-    or is_unbeaten(
+  // A cutback with nothing to cut ends at the plan itself, and may be within the limit when the
+  // plan isn't.
+  claim if combination_count(network.platform, highest_steps(network.platform)) > 5000
+      and can_spare_a_compressor(network.platform, result) {
+    is_unbeaten(
       network,
       network.platform.gas_capacity(),
       result.points.map(point => point.steps),
       result,
     )
+  }
 
   platform = network.platform
   limits = Limits { gas: platform.gas_capacity(), highest: highest_steps(platform) }
   found = best_within(network, limits)
-  if every_choice(platform, limits.highest) is none {
+  if every_choice(platform, limits.highest) is none and can_spare_a_compressor(platform, found) {
     unbeaten_from_below(network, limits, found)
   } else {
     found
   }
+}
+
+fn can_spare_a_compressor(platform: Platform, plan: Plan) -> Bool {
+  unused = platform.gas_capacity() - plan.gas(platform)
+  platform.compressors.any(compressor => compressor.capacity_sm3d <= unused)
 }
 
 // Improves the plan until the ways to turn it down are too many to try, or none has more oil.

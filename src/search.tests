@@ -2,7 +2,7 @@ import ./balance { Curves, Setting, balance }
 import ./curve { Curve, trace_curve }
 import ./cutback { cutbacks }
 import ./plain { field_of, rates_of }
-import ./platform { Compressor, Pipeline, Platform, Well }
+import ./platform { Compressor, Pipeline, Well }
 import ./samples {
   case_file, deep_water_platform, platform_of, random_platform, tired_well, weak_wells_platform,
 }
@@ -364,6 +364,18 @@ test "a cutback counts only the steps up to the plan's, however many the valves 
   for edit well in roomy.wells { well.max_injection_sm3d = none }
   from = Plan { points: List.filled(3, plan.Point { steps: 80, liters: 1 }) }
   expect steps_of(best_reduction(Network(roomy), from, 220_000)) == [69, 71, 80]
+}
+
+test "a compressor can be spared if the plan leaves that much gas unused" {
+  compressors = [("K1", 50_000), ("K2", 30_000)].map(((name, capacity_sm3d)) => Compressor {
+    name,
+    capacity_sm3d,
+  })
+
+  platform = Platform { ..platform_of([tired_well()]), compressors }
+  steps = each(0..=8)
+  expect can_spare_a_compressor(platform, Plan { points: [plan.Point { steps, liters: 1 }] })
+    == (steps <= 5)
 }
 
 // No search has been seen to end at such a plan, so this makes one.
