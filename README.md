@@ -31,6 +31,31 @@ wrong command or a file that can't be read, and 3 if the output couldn't be writ
 20 wells take a few seconds, and 100 about half a minute, or a minute and a half if they all share one
 riser.
 
+## When the plan is the best
+Count each well's choices: shut, and each step that's above its minimum and within both its maximum
+and the compressors' total. Multiply the wells' counts. **Where that is 5,000 or less, no allowed
+plan has more oil than the printed one,** since every combination is tried. That can take a few
+seconds.
+
+The same goes for where each cutback ends. There, count only the steps that are no higher than the
+plan's, so a cutback may be within the limit when its plan isn't.
+
+Above the limit the search does its best, and can fall short. It does worse where wells depend on
+each other's gas to lighten a tall riser. These trials were on random platforms, with valves made
+fine enough for just over 10,000 combinations:
+
+| Platforms | Tried | Plans over 0.5% short of the best | The worst |
+|-|-|-|-|
+| 2 to 4 wells, risers of 80 to 300 m | 398 | 0 | 0.1% short |
+| 2 to 4 wells, risers of 300 to 1,500 m | 398 | 1 | 1.0% short |
+| 3 weak wells, one wide riser of 800 to 1,500 m | 400 | 4 | 100% short |
+
+Two of those four were wholly shut, where 2.8 and 4.4 Sm3/d could be had, and the others were 6% and
+7% short.
+
+Platforms with more wells may do worse, above all with seven or more on one riser. If wells that you
+expect to flow are shut, try a `valve_step_sm3d` that's a multiple of yours and within the limit.
+
 ## The file
 It's JSON, and examples/platform.json is one to start from. Pressures are absolute. Fields that end
 in `_sm3d` are whole numbers of standard cubic meters a day. A field with a default may be left out.
@@ -88,6 +113,9 @@ plan and every stage of a cutback have passed it:
 - Where open wells share pipelines, the feedback that's worked out for each pipeline is less than 1.
 
 These are proved too:
+- With 5,000 combinations or fewer, each one that's within the gas goes to the solver, and none of
+  the allowed plans that come back has more oil than the printed one. The same goes for the end of
+  each cutback that has something to cut.
 - There's a cutback for each compressor, which ends within what the others can give. It's empty just
   when they're enough. Each stage turns a valve down and opens none, no valve is turned twice, and
   only the last stage turns several.
@@ -105,6 +133,7 @@ are only tested:
   together. The tests try every group of wells on small platforms, and follow the rates in time from
   5% above and below. It's a test of slopes, so it says nothing of a large upset, or of the moments
   while a valve is being turned.
+- That the promise of the most oil also holds for a cutback with nothing to cut.
 - That the cheapest safe cut goes first, and that cuts go together only if none is safe alone.
 - Reading the file, laying the rows out as text, the report's other figures, and why a well is shut.
   A test reads the printed settings and cutbacks back on drawn platforms, follows them as an operator
@@ -114,13 +143,8 @@ The proofs hold the model only to within that 0.05 bar, which on a flat curve is
 That the wells settle within 0.1 Sm3/d of the planned water is only tested, on small platforms. So
 leave a margin in the water limit.
 
-**That the plan, and the end of each cutback, have the most oil is only tested,** and isn't
-guaranteed: shutting every well would meet all that's proved. The tests compare the search with
-trying every combination, on small platforms. It does worse where wells depend on each other's gas
-to lighten a tall riser, as these trials on random platforms show:
-
-| Platforms | Tried | Plans over 0.5% short of the best | The worst |
-|-|-|-|-|
-| 2 to 4 wells, risers of 80 to 300 m | 500 | 1 | 1.5% short |
-| 2 to 4 wells, risers of 300 to 1,500 m | 1,500 | 6 | 25% short |
-| 3 weak wells, one wide riser of 800 to 1,500 m | 600 | 15 | 86% short |
+**That the solver finds a combination's flowing point, wherever it has one, is only tested,** against
+a scan of the pressure in one riser. The promise of the most oil rests on that: a solver that found
+none would meet all that's proved. It gives one point for each combination, at the faster of a well's
+stable rates, and in whole liters a day (NOTES.md has both rules). Above 5,000 combinations, nothing
+is proved about the oil, and the tests compare the search with trying everything on small platforms.
