@@ -83,9 +83,9 @@ fn unbeaten_from_below(network: Network, limits: Limits, take found: Plan) -> Pl
 
   var surveyor = Surveyor(limits.highest), best = found
   loop {
-    plans =
-      every_outcome(network, limits.gas, best.points.map(point => point.steps)) else return best
-    lower = best_of(network, limits, plans, best)
+    below = Limits { ..limits, highest: best.points.map(point => point.steps) }
+    plans = every_outcome(network, below.gas, below.highest) else return best
+    lower = best_of(network, below, plans, best)
     if lower == best { return best }
     best = climb(network, limits, edit surveyor, lower, none)
   }
