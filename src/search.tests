@@ -346,6 +346,14 @@ test "weak wells are opened on each of two risers, beside a well that flows alon
   expect best_plan(Network(twice)).points.all(point => point.steps > 0)
 }
 
+test "weak wells take the gas from a poorer well elsewhere, if they need all of it to flow" {
+  set_time_limit(120s)
+  var crowded = Platform { ..platform.parse(case_file("all_shut.json")), valve_step_sm3d: 5000 }
+  crowded.wells.push(Well { ..tired_well(), water_fraction: 0.95, productivity_sm3d_per_bar: 5.0 })
+  expect best_plan(Network(crowded)).points.map(point => point.steps > 0)
+    == [true, true, true, false]
+}
+
 // Three wells that only flow together, with 25, 20 and 10 choices up to 80 steps.
 fn five_thousand_ways() -> Platform {
   var fine = Platform { ..platform.parse(case_file("all_shut.json")), valve_step_sm3d: 1000 }
