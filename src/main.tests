@@ -34,6 +34,15 @@ test "a mistake in the file exits with 1, and a wrong command with 2" with scena
   })
 }
 
+test "a well that lacks steps_now is named, if the others have it" with scenarios {
+  with_tool(() => {
+    expect run_command("-", input: case_file("steps_missing.json")) == CommandResult {
+      exit_code: 1,
+      stderr: "liftgas: well \"N-2\" has no steps_now, which every well needs if steps_now is used\n",
+    }
+  })
+}
+
 test "two wells that would print as the same are refused" with scenarios {
   with_tool(() => {
     result = run_command("-", input: example.replace(`"N-2"`, `"N-1 "`))
@@ -115,7 +124,16 @@ test "any well and pipeline that a file may describe get a true report" (
   valve_step_sm3d: platform.StepSize,
 ) {
   set_time_limit(120s)
-  odd = Well { ..well, name: "Odd", min_injection_sm3d: 0, max_injection_sm3d: none, pipeline: "P" }
+  odd = Well {
+    ..well,
+    name: "Odd",
+    min_injection_sm3d: 0,
+    max_injection_sm3d: none,
+    pipeline: "P",
+    steps_now: none,
+    hold: false,
+  }
+
   capacity_sm3d = platform.DailyRate(min(3 * valve_step_sm3d, 1_000_000_000))
   drawn = Platform {
     ..platform_of([odd, Well { ..odd, name: "Twin" }, Well { ..tired_well(), pipeline: "P" }]),

@@ -53,7 +53,9 @@ pub data Well is Json {
   gas_oil_ratio: GasOilRatio,
   min_injection_sm3d: DailyRate,
   max_injection_sm3d: DailyRate?,
-  pipeline: Name?,  // none if the well goes straight to the separator
+  pipeline: Name?,          // none if the well goes straight to the separator
+  steps_now: Size? = none,  // its valve today
+  hold: Bool = false,       // whether the plan has to leave it there
 }
   where (length_m else depth_m) >= depth_m, "length_m is less than depth_m",
     (injection_depth_m else depth_m) <= depth_m, "injection_depth_m is more than depth_m",
@@ -65,6 +67,7 @@ pub data Platform is Json {
   lift_gas_bar: Bar,
   valve_step_sm3d: StepSize,
   water_limit_sm3d: DailyRate,
+  max_turns: Size? = none,  // the most valves that the plan may set differently from today
   fluid: Fluid = Fluid {},
   compressors: List<Compressor>,
   pipelines: List<Pipeline> = [],
@@ -82,7 +85,31 @@ pub fn parse(source: [u8]) -> Platform {
   refuse_repeats("compressors", platform.compressors.map(compressor => compressor.name))
   refuse_repeats("pipelines", platform.pipelines.map(pipeline => pipeline.name))
   refuse_repeats("wells", platform.wells.map(well => well.name))
+  if use_of_today(platform) is some(field) { check_steps_now(platform, field) }
   platform
+}
+
+// The field that calls for today's settings, if there is one.
+fn use_of_today(platform: Platform) -> Text? {
+  if platform.max_turns is not none { return "max_turns" }
+  if platform.wells.any(well => well.hold) { return "hold" }
+  if platform.wells.any(well => well.steps_now is not none) { return "steps_now" }
+  none
+}
+
+fn check_steps_now(platform: Platform, used: Str) {
+  var gas = i128(0)
+  for well in platform.wells {
+    name = json.quote(well.name)
+    steps = well.steps_now else fail Invalid {
+      message: "well {name} has no steps_now, which every well needs if {used} is used",
+    }
+
+    gas += i128(steps) * platform.valve_step_sm3d
+    if gas > 1 << 56 {
+      fail Invalid { message: "well {name}: steps_now is too much gas to count" }
+    }
+  }
 }
 
 // The tables know a well only by its name, so no two may look the same there.

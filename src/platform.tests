@@ -47,6 +47,27 @@ test "refuses values that contradict each other" {
   expect complaint(`"name": "South"`, `"name": "North"`) == `two pipelines are named "North"`
 }
 
+test "today's settings are given for every well, or for none" {
+  expect complaint(`"A-1"`, `"A-1", "steps_now": 0`)
+    == `well "A-2" has no steps_now, which every well needs if steps_now is used`
+  expect complaint(`"N-1"`, `"N-1", "hold": true`)
+    == `well "A-1" has no steps_now, which every well needs if hold is used`
+  expect complaint(`"wells"`, `"max_turns": 0, "wells"`)
+    == `well "A-1" has no steps_now, which every well needs if max_turns is used`
+  expect complaint(`"N-1"`, `"N-1", "hold": false`) == "accepted"
+  expect complaint(`"depth_m"`, `"steps_now": 0, "hold": true, "depth_m"`) == "accepted"
+}
+
+test "steps_now and max_turns are whole numbers, from 0 up to what can be counted" {
+  number = each("-1", "1.5", `"2"`)
+  expect complaint(`"depth_m"`, "\"steps_now\": {number}, \"depth_m\"")
+    .starts_with(`"wells[0].steps_now": `)
+  expect complaint(`"wells"`, "\"max_turns\": {number}, \"wells\"").starts_with(`"max_turns": `)
+  expect complaint(`"depth_m"`, `"steps_now": 1000000000000, "depth_m"`) == "accepted"
+  expect complaint(`"depth_m"`, `"steps_now": 10000000000000, "depth_m"`)
+    == `well "A-2": steps_now is too much gas to count`
+}
+
 // What a reader sees of a name in a table.
 fn seen_in_table(name: Str) -> Text {
   printed = unicode.format_table([["{name}"]], [])
