@@ -3,7 +3,7 @@ import parallel
 import ./curve { Curve, trace_curve }
 import ./flow { Stream }
 import ./network { Network, System }
-import ./plan { Plan, Point, all_shut, shut }
+import ./plan { Plan, Point, all_shut, is_steady, shut }
 
 const tolerance_bar = 0.0001
 const usual_iterations = 200
@@ -54,13 +54,31 @@ pub fn all_flowing(network: Network, curves: Curves, steps: [Size]) -> Plan? {
   var plan = all_shut(network)
   for system in network.systems {
     own = system.members.map(member => steps[member.well])
-    sources = sources_of(network, curves, system, own)
-    if sources.size < own.count(each => each > 0) { return none }
-    bars = try hold_open(network, system, sources)
-    for at, point in points_at(sources, bars, own) { plan.points[system.members[at].well] = point }
+    points = try flowing_points(network, curves, system, own)
+    for at, member in system.members { plan.points[member.well] = points[at] }
   }
 
   plan
+}
+
+// The same for one system, given its members' steps.
+fn flowing_points(network: Network, curves: Curves, system: System, steps: [Size]) -> List<Point>? {
+  sources = sources_of(network, curves, system, steps)
+  if sources.size < steps.count(each => each > 0) { return none }
+  points_at(sources, try hold_open(network, system, sources), steps)
+}
+
+// Those points, if they pass the check for stable flow.
+pub fn steady_points(
+  network: Network,
+  curves: Curves,
+  system: System,
+  steps: [Size],
+) -> List<Point>? {
+  points = try flowing_points(network, curves, system, steps)
+  var alone = all_shut(network)
+  for at, member in system.members { alone.points[member.well] = points[at] }
+  if is_steady(network, alone) { points } else { none }
 }
 
 // Pressures at which all of these wells flow, if there are any.

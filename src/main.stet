@@ -9,6 +9,7 @@ import ./network { Network }
 import ./platform
 import ./report { report }
 import ./search
+import ./today { todays_plan }
 
 // Shares a platform's lift gas among its wells for the most oil.
 data Options {
@@ -21,7 +22,7 @@ Options is cli.Cli { file as "FILE" }
 fn answer(source: [u8]) -> Text uses nothing {
   network = Network(platform.parse(source))
   plan = search.best_plan(network)
-  report(network, plan, cutback.cutbacks(network, plan))
+  report(network, plan, todays_plan(network), cutback.cutbacks(network, plan))
 }
 
 fn report_error(exit_code: u8, message: Str) -> u8 {

@@ -131,7 +131,12 @@ pub fn is_allowed(network: Network, available_gas: Int, plan: Plan) -> Bool {
 
 fn suits_valve(platform: Platform, well: Well, point: Point) -> Bool {
   if point.steps == 0 or point.liters == 0 { return point == shut }
-  gas = point.gas(platform)
+  is_in_range(platform, well, point.steps)
+}
+
+// Whether an open well may have this much gas.
+pub fn is_in_range(platform: Platform, well: Well, steps: Size) -> Bool {
+  gas = steps * platform.valve_step_sm3d
   gas > well.min_injection_sm3d and gas <= (well.max_injection_sm3d else gas)
 }
 
@@ -143,7 +148,7 @@ pub fn all_shut(network: Network) -> Plan {
   Plan { points: List.filled(network.platform.wells.size, shut) }
 }
 
-fn is_steady(network: Network, plan: Plan) -> Bool {
+pub fn is_steady(network: Network, plan: Plan) -> Bool {
   claim result == is_stable(network, plan)
 
   for index, point in plan.points {

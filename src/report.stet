@@ -7,14 +7,19 @@ import ./network { Network }
 import ./plan { Plan, obeys_rules, units_per_sm3 }
 import ./platform { Compressor, Platform, Well }
 import ./reasons { why_shut }
+import ./today { broken_rules }
 
-pub fn report(network: Network, plan: Plan, cutbacks: [Cutback]) -> Text {
+pub fn report(network: Network, plan: Plan, today: Plan?, cutbacks: [Cutback]) -> Text {
   proved require obeys_rules(network, network.platform.gas_capacity(), plan)
   proved require covers_every_loss(network, plan, cutbacks)
 
-  var sections: List<Text> = [totals(network, plan), valve_settings(network, plan)]
+  var sections: List<Text> = [
+    totals(network, plan),
+    "Valve settings (rates in Sm3/d, pressures in bar)\n" + valve_table(network, plan),
+  ]
   if plan.points.any(point => point.steps == 0) { sections.push(shut_wells(network, plan)) }
   if not network.platform.pipelines.is_empty() { sections.push(pipelines(network, plan)) }
+  if today is some(now) { sections.push(todays_settings(network, now, plan)) }
   for index, lost in network.platform.compressors {
     sections.push(cutback_order(network.platform, plan, lost, cutbacks[index]))
   }
@@ -34,10 +39,30 @@ fn totals(network: Network, plan: Plan) -> Text {
     """
 }
 
-fn valve_settings(network: Network, plan: Plan) -> Text {
+fn todays_settings(network: Network, today: Plan, plan: Plan) -> Text {
+  platform = network.platform
+  broken = broken_rules(network, today)
+  var text = "Today's settings\n" + valve_table(network, today)
+  if not broken.has(:stable_flow) {
+    oil = today.oil(platform)
+    water_limit = platform.water_limit_sm3d.with_commas()
+    text += "Oil       {volume(oil)} Sm3/d, which the plan changes by {change(oil, plan.oil(platform))}\n"
+    text += "Water     {volume(today.water(platform))} of {water_limit} Sm3/d\n"
+  }
+
+  gas = today.gas(platform).with_commas()
+  text += "Lift gas  {gas} of {platform.gas_capacity().with_commas()} Sm3/d\n"
+  if not broken.is_empty() {
+    text += "Breaks    {broken.map(rule => rule.text).join(", ")}\n"
+  }
+
+  text
+}
+
+fn valve_table(network: Network, plan: Plan) -> Text {
   // Below the titles, there's a row for each well and no other.
   claim any table_of(rows, _) returned text {
-    result.ends_with(text)
+    result == text
       and rows.size == network.platform.wells.size + 1
       and every index, well in network.platform.wells {
         shows_valve(network.platform, well, steps_at(plan, index), rows[index + 1])
@@ -61,6 +86,8 @@ fn valve_settings(network: Network, plan: Plan) -> Text {
     rows.push(
       if point.steps == 0 {
         [well.name, "shut"]
+      } else if point.liters == 0 {
+        [well.name, "{point.steps}", point.gas(platform).with_commas(), "-", "-", "-", "-"]
       } else {
         [
           well.name,
@@ -75,7 +102,7 @@ fn valve_settings(network: Network, plan: Plan) -> Text {
     )
   }
 
-  "Valve settings (rates in Sm3/d, pressures in bar)\n" + table_of(rows, 6)
+  table_of(rows, 6)
 }
 
 spec fn shows_valve(platform: Platform, well: Well, steps: Int, row: [Text]) -> Bool {
@@ -192,7 +219,13 @@ fn table_of(rows: [List<Text>], numbers: Size) -> Text {
 }
 
 // An exact amount of oil or water, to the nearest tenth of a Sm3.
-fn volume(units: Int) -> Text {
-  tenths = (units + units_per_sm3 / 20) / (units_per_sm3 / 10)
-  "{(tenths / 10).with_commas()}.{tenths % 10}"
+fn volume(units: Int) -> Text { tenths_text(to_tenths(units)) }
+
+// The difference of the two volumes as they're printed, so that the figures add up for a reader.
+fn change(from: Int, to: Int) -> Text {
+  tenths = to_tenths(to) - to_tenths(from)
+  (if tenths < 0 { "-" } else { "+" }) + tenths_text(tenths.abs())
 }
+
+fn to_tenths(units: Int) -> Int { (units + units_per_sm3 / 20) / (units_per_sm3 / 10) }
+fn tenths_text(tenths: Int) -> Text { "{(tenths / 10).with_commas()}.{tenths % 10}" }

@@ -6,6 +6,13 @@ test "volumes are rounded to a tenth" {
     == ["0.0", "0.0", "0.1", "1,235.0"]
 }
 
+test "a change is the difference of the printed figures, and always has a sign" {
+  expect change(499_999, 500_000) == "+0.1"
+  expect change(500_000, 499_999) == "-0.1"
+  expect change(1_499_999, 500_000) == "+0.0"
+  expect change(12_349_600_000, 0) == "-1,235.0"
+}
+
 test "cuts that go together share a number, and the totals follow the last" {
   platform = platform_of([tired_well("A"), tired_well("B")])
   open = Point { steps: 9, liters: 900_000 }

@@ -44,6 +44,11 @@ pub fn platform_of(take wells: List<Well>) -> Platform {
   }
 }
 
+pub fn set_today(take platform: Platform, steps: [Size]) -> Platform {
+  for index, edit well in platform.wells { well.steps_now = steps[index] }
+  platform
+}
+
 fn between(edit rng: random.Rng, low: F64, high: F64) -> F64 { low + (high - low) * rng.float() }
 
 // A tree of pipelines that range from roomy to choking, with wells that range from strong to dead.
