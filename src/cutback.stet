@@ -57,7 +57,7 @@ spec fn closes_something(before: Plan, after: Plan) -> Bool {
 }
 
 // A valve that's turned was still where the plan had it.
-spec fn turns_none_again(plan: Plan, before: Plan, after: Plan) -> Bool {
+pub spec fn turns_none_again(plan: Plan, before: Plan, after: Plan) -> Bool {
   every well, point in before.points {
     steps_at(after, well) == point.steps or point.steps == steps_at(plan, well)
   }

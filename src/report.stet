@@ -2,12 +2,12 @@
 import printf
 import unicode
 import ./cutback { Cutback, covers_every_loss, steps_at, turns_down }
-import ./cuts { Cut, cuts_of, lists_the_cuts }
 import ./network { Network }
 import ./plan { Plan, obeys_rules, units_per_sm3 }
 import ./platform { Compressor, Platform, Well }
 import ./reasons { why_shut }
 import ./today { broken_rules }
+import ./turns { Turn, lists_the_turns, turns_of }
 
 pub fn report(network: Network, plan: Plan, today: Plan?, cutbacks: [Cutback]) -> Text {
   proved require obeys_rules(network, network.platform.gas_capacity(), plan)
@@ -157,8 +157,9 @@ fn cutback_order(platform: Platform, plan: Plan, lost: Compressor, cutback: Cutb
   heading = "If {printf.replace_control_chars(lost.name)} is lost, {gas_left} Sm3/d of gas is left."
   if cutback.stages.is_empty() { return "{heading} That's enough, so cut nothing.\n" }
 
-  cuts = cuts_of(plan, cutback.stages)
-  var text = "{heading} Cut back in this order:\n" + cut_table(platform, plan, cutback.stages, cuts)
+  cuts = turns_of(plan, cutback.stages)
+  var text =
+    "{heading} Cut back in this order:\n" + turn_table(platform, plan, cutback.stages, cuts)
   if cuts.size > cutback.stages.size {
     text += "Make cuts with the same number together, as none of them is safe alone.\n"
   }
@@ -166,27 +167,27 @@ fn cutback_order(platform: Platform, plan: Plan, lost: Compressor, cutback: Cutb
   text
 }
 
-fn cut_table(platform: Platform, plan: Plan, stages: [Plan], cuts: [Cut]) -> Text {
-  proved require lists_the_cuts(plan, stages, cuts)
+fn turn_table(platform: Platform, start: Plan, stages: [Plan], turns: [Turn]) -> Text {
+  proved require lists_the_turns(start, stages, turns)
 
-  // Below the titles, there's a row for each cut and no other.
+  // Below the titles, there's a row for each turn and no other.
   claim any table_of(rows, _) returned text {
     result == text
-      and rows.size == cuts.size + 1
-      and every at, cut in cuts { shows_cut(platform, cut, rows[at + 1]) }
+      and rows.size == turns.size + 1
+      and every at, turn in turns { shows_turn(platform, turn, rows[at + 1]) }
   }
 
   var rows: List<List<Text>> = [
     ["Well", "Order", "From", "To", "Total gas", "Total oil", "Total water"],
   ]
-  for at, cut in cuts {
+  for at, turn in turns {
     invariant rows.size == at + 1
-      and every done in 0..at { shows_cut(platform, cuts[done], rows[done + 1]) }
+      and every done in 0..at { shows_turn(platform, turns[done], rows[done + 1]) }
 
-    to = if cut.to == 0 { "shut" } else { "{cut.to}" }
-    var row: List<Text> = [platform.wells[cut.well].name, "{cut.stage + 1}", "{cut.from}", to]
-    if cuts.get(at + 1)?.stage != cut.stage {
-      stage = stages[cut.stage]
+    (from, to) = (steps_text(turn.from), steps_text(turn.to))
+    var row: List<Text> = [platform.wells[turn.well].name, "{turn.stage + 1}", from, to]
+    if turns.get(at + 1)?.stage != turn.stage {
+      stage = stages[turn.stage]
       row.push(stage.gas(platform).with_commas())
       row.push(volume(stage.oil(platform)))
       row.push(volume(stage.water(platform)))
@@ -198,13 +199,17 @@ fn cut_table(platform: Platform, plan: Plan, stages: [Plan], cuts: [Cut]) -> Tex
   table_of(rows, 6)
 }
 
-spec fn shows_cut(platform: Platform, cut: Cut, row: [Text]) -> Bool {
+spec fn shows_turn(platform: Platform, turn: Turn, row: [Text]) -> Bool {
   row.size >= 4
-    and platform.wells.get(cut.well) is some(well)
+    and platform.wells.get(turn.well) is some(well)
     and row[0] == well.name
-    and row[1] == signed_decimal(cut.stage + 1)
-    and row[2] == signed_decimal(cut.from)
-    and shows_steps(cut.to, row[3])
+    and row[1] == signed_decimal(turn.stage + 1)
+    and shows_steps(turn.from, row[2])
+    and shows_steps(turn.to, row[3])
+}
+
+fn steps_text(steps: Size) -> Text {
+  if steps == 0 { "shut" } else { "{steps}" }
 }
 
 spec fn shows_steps(steps: Int, cell: Text) -> Bool {

@@ -29,6 +29,16 @@ test "cuts that go together share a number, and the totals follow the last" {
       """
 }
 
+test "a valve may be turned up, and from shut" {
+  start = Plan { points: [shut] }
+  stages = [Plan { points: [Point { steps: 4, liters: 500_000 }] }]
+  expect turn_table(platform_of([tired_well()]), start, stages, turns_of(start, stages)) == """
+    Well  Order  From  To  Total gas  Total oil  Total water
+    W         1  shut   4     40,000      150.0        350.0
+
+    """
+}
+
 test "a name can't send control codes to the terminal" {
   lost = Compressor { name: "K\u{1b}[2J\nX", capacity_sm3d: 0 }
   text = cutback_order(platform_of([]), Plan { points: [] }, lost, Cutback { stages: [] })
