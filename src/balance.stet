@@ -11,6 +11,10 @@ const patient_iterations = 5000
 
 pub data Setting { well: Size, steps: Size }
 
+pub fn settings_of(plan: Plan) -> List<Setting> {
+  List.filled_by(plan.points.size, well => Setting { well, steps: plan.points[well].steps })
+}
+
 // The wells' curves, each traced when its setting is first needed, since a valve may have
 // thousands.
 pub type Curves { traced: Map<Setting, Curve?> }

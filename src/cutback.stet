@@ -2,7 +2,7 @@
 //
 // Cutting one well lowers the back pressure on its neighbors, which then give more water. So it
 // isn't enough for the last stage to be allowed: each one on the way is solved and checked too.
-import ./balance { Curves, Setting, rebalance }
+import ./balance { Curves, rebalance, settings_of }
 import ./network { Network }
 import ./plan { Plan, is_allowed, obeys_rules }
 import ./search { best_reduction, is_unbeaten }
@@ -198,8 +198,4 @@ fn first_cut(before: Plan, after: Plan) -> Size? {
   }
 
   none
-}
-
-fn settings_of(plan: Plan) -> List<Setting> {
-  List.filled_by(plan.points.size, well => Setting { well, steps: plan.points[well].steps })
 }

@@ -1,3 +1,4 @@
+import ./balance { Setting }
 import ./platform { Compressor, Pipeline, Platform, Well }
 import ./samples { deep_water_platform, platform_of, random_platform, tired_well }
 import ./search { best_plan }

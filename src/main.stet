@@ -8,6 +8,7 @@ import ./cutback
 import ./network { Network }
 import ./platform
 import ./report { report }
+import ./route { route_to }
 import ./search
 import ./today { todays_plan }
 
@@ -22,7 +23,8 @@ Options is cli.Cli { file as "FILE" }
 fn answer(source: [u8]) -> Text uses nothing {
   network = Network(platform.parse(source))
   plan = search.best_plan(network)
-  report(network, plan, todays_plan(network), cutback.cutbacks(network, plan))
+  route = todays_plan(network).map(today => route_to(network, today, plan))
+  report(network, plan, route, cutback.cutbacks(network, plan))
 }
 
 fn report_error(exit_code: u8, message: Str) -> u8 {

@@ -84,11 +84,8 @@ test "a cutback keeps the best of the companies that can still flow" {
   expect_report("company_order")
 }
 
-test "today's settings are shown, with the rules that they break" {
-  name = each("three_turns", "over_the_limits")
-  section =
-    case_file("{name}.out").split_text("\n\n").first_where(each => each.starts_with("Today"))
-  expect answer(case_file("{name}.json")).contains(section else panic("the case has one"))
+test "today's settings are shown, with the rules that they break and the way to the plan" {
+  expect_report(each("three_turns", "over_the_limits"))
 }
 
 // It has one to four compressors, of which some are alike or idle, and some valves with no maximum.

@@ -6,12 +6,14 @@ import ./network { Network }
 import ./plan { Plan, obeys_rules, units_per_sm3 }
 import ./platform { Compressor, Platform, Well }
 import ./reasons { why_shut }
+import ./route { Route, leads_to }
 import ./today { broken_rules }
-import ./turns { Turn, lists_the_turns, turns_of }
+import ./turns { Turn, lists_the_turns, turns_each_once, turns_of }
 
-pub fn report(network: Network, plan: Plan, today: Plan?, cutbacks: [Cutback]) -> Text {
+pub fn report(network: Network, plan: Plan, route: Route?, cutbacks: [Cutback]) -> Text {
   proved require obeys_rules(network, network.platform.gas_capacity(), plan)
   proved require covers_every_loss(network, plan, cutbacks)
+  proved require if route is some(way) { leads_to(network, way, plan) }
 
   var sections: List<Text> = [
     totals(network, plan),
@@ -19,7 +21,11 @@ pub fn report(network: Network, plan: Plan, today: Plan?, cutbacks: [Cutback]) -
   ]
   if plan.points.any(point => point.steps == 0) { sections.push(shut_wells(network, plan)) }
   if not network.platform.pipelines.is_empty() { sections.push(pipelines(network, plan)) }
-  if today is some(now) { sections.push(todays_settings(network, now, plan)) }
+  if route is some(way) {
+    sections.push(todays_settings(network, way.today, plan))
+    sections.push(turn_order(network.platform, way))
+  }
+
   for index, lost in network.platform.compressors {
     sections.push(cutback_order(network.platform, plan, lost, cutbacks[index]))
   }
@@ -40,6 +46,8 @@ fn totals(network: Network, plan: Plan) -> Text {
 }
 
 fn todays_settings(network: Network, today: Plan, plan: Plan) -> Text {
+  proved require today.points.size == network.platform.wells.size
+
   platform = network.platform
   broken = broken_rules(network, today)
   var text = "Today's settings\n" + valve_table(network, today)
@@ -143,6 +151,17 @@ fn pipelines(network: Network, plan: Plan) -> Text {
   }
 
   "Pipelines (gas includes the reservoirs' own)\n" + table_of(rows, 4)
+}
+
+fn turn_order(platform: Platform, route: Route) -> Text {
+  proved require turns_each_once(route.today, route.stages)
+
+  if route.stages.is_empty() { return "To reach the plan, turn nothing.\n" }
+  turns = turns_of(route.today, route.stages)
+  var text = "To reach the plan, turn the valves in this order:\n"
+    + turn_table(platform, route.today, route.stages, turns)
+  if turns.size > route.stages.size { text += "Make turns with the same number together.\n" }
+  text
 }
 
 fn cutback_order(platform: Platform, plan: Plan, lost: Compressor, cutback: Cutback) -> Text {
