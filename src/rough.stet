@@ -4,7 +4,7 @@
 // better one through plans in which they die. These plans give it other places to start from.
 import parallel
 import ./balance { Setting }
-import ./combinations { Choices, combinations, make_at_most }
+import ./combinations { Choices, Count, combinations, make_at_most }
 import ./network { Network, System }
 import ./plan { Plan }
 import ./propose { room_left }
@@ -50,7 +50,7 @@ fn few_choices(live: [List<Setting>], budget: Int) -> Choices? {
       steps
     })
 
-    if not make_at_most(finer.map(steps => steps.size), budget) { break }
+    if not make_at_most(finer.map(steps => Count { staying: steps.size }), 0, budget) { break }
     choices = finer
   }
 

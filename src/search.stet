@@ -5,6 +5,7 @@ import parallel
 import ./combinations { combination_count, every_choice, every_outcome, outcome }
 import ./company { openings_in_company }
 import ./knapsack { rearrangements }
+import ./leeway { unbound }
 import ./network { Network, System }
 import ./plan { Plan, all_shut, exact_oil, is_allowed, obeys_rules, shut }
 import ./platform { Platform }
@@ -29,8 +30,8 @@ data Limits { gas: Int, highest: List<Size> }
 pub spec fn is_unbeaten(network: Network, gas: Int, highest: [Size], plan: Plan) -> Bool {
   opaque
 
-  combination_count(network.platform, highest) > 5000 or every steps: List<Size> {
-    if outcome(network, gas, highest, steps) is some(rival)
+  combination_count(network.platform, highest, unbound) > 5000 or every steps: List<Size> {
+    if outcome(network, gas, highest, unbound, steps) is some(rival)
         and obeys_rules(network, gas, rival)
         and rival.points.size == highest.size
         and (every well, point in rival.points { point.steps <= highest[well] }) {
@@ -50,7 +51,7 @@ pub fn best_plan(network: Network) -> Plan {
 
   // A cutback with nothing to cut ends at the plan itself, and may be within the limit when the
   // plan isn't.
-  claim if combination_count(network.platform, highest_steps(network.platform)) > 5000
+  claim if combination_count(network.platform, highest_steps(network.platform), unbound) > 5000
       and can_spare_a_compressor(network.platform, result) {
     is_unbeaten(
       network,
@@ -84,7 +85,7 @@ fn unbeaten_from_below(network: Network, limits: Limits, take found: Plan) -> Pl
   var surveyor = Surveyor(limits.highest), best = found
   loop {
     below = Limits { ..limits, highest: best.points.map(point => point.steps) }
-    plans = every_outcome(network, below.gas, below.highest) else return best
+    plans = every_outcome(network, below.gas, below.highest, unbound) else return best
     lower = best_of(network, below, plans, best)
     if lower == best { return best }
     best = climb(network, limits, edit surveyor, lower, none)
@@ -124,7 +125,7 @@ fn best_within(network: Network, limits: Limits) -> Plan {
 
   var surveyor = Surveyor(limits.highest)
   found = explore(network, limits, edit surveyor)
-  if every_outcome(network, limits.gas, limits.highest) is some(plans) {
+  if every_outcome(network, limits.gas, limits.highest, unbound) is some(plans) {
     best_of(network, limits, plans, found)
   } else {
     regroup(network, limits, edit surveyor, found)
