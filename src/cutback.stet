@@ -3,6 +3,7 @@
 // Cutting one well lowers the back pressure on its neighbors, which then give more water. So it
 // isn't enough for the last stage to be allowed: each one on the way is solved and checked too.
 import ./balance { Curves, rebalance, settings_of }
+import ./leeway { unbound }
 import ./network { Network }
 import ./plan { Plan, is_allowed, obeys_rules }
 import ./search { best_reduction, is_unbeaten }
@@ -76,7 +77,7 @@ spec fn keeps_the_most(network: Network, plan: Plan, gas_left: Int, cutback: Cut
   opaque
 
   if cutback.stages.last() is some(end) {
-    is_unbeaten(network, gas_left, plan.points.map(point => point.steps), end)
+    is_unbeaten(network, gas_left, plan.points.map(point => point.steps), unbound, end)
   } else {
     true
   }

@@ -7,7 +7,7 @@ import system
 import ./cutback
 import ./network { Network }
 import ./platform
-import ./report { report }
+import ./report { no_plan_message, report }
 import ./route { route_to }
 import ./search
 import ./today { todays_plan }
@@ -37,7 +37,13 @@ fn main() -> u8 {
     return report_error(2, "{e}")
   }
 
-  text = answer(source) catch e { return report_error(1, e.message) }
+  text = answer(source) catch e {
+    return match e {
+      platform.Invalid(mistake) => report_error(1, mistake.message)
+      search.NoPlan(failure) => report_error(4, no_plan_message(failure.platform))
+    }
+  }
+
   io.with_stdout(add => add(text)) catch e {
     return report_error(3, "the output is incomplete: {e.text()}")
   }

@@ -88,6 +88,24 @@ test "today's settings are shown, with the rules that they break and the way to 
   expect_report(each("three_turns", "over_the_limits"))
 }
 
+test "the plan keeps to max_turns" { expect_report(each("no_turns", "no_stable_flow")) }
+
+test "with no plan, it prints nothing, gives the limits in force and exits with 4" with scenarios {
+  with_tool(() => {
+    start =
+      "liftgas: no plan was found within these limits: 260,000 Sm3/d of gas; 400 Sm3/d of water"
+    source = case_file("no_plan.json")
+    expect run_command("-", input: source)
+      == CommandResult { exit_code: 4, stderr: "{start}; \"N-2\" held at 5 steps\n" }
+
+    stuck = source
+      .replace(`"steps_now": 2`, `"steps_now": 0, "hold": true`)
+      .replace(`"wells"`, `"max_turns": 1, "wells"`)
+    expect run_command("-", input: stuck).stderr
+      == "{start}; max_turns of 1; \"N-2\" held at 5 steps; \"S-2\" held shut\n"
+  })
+}
+
 // It has one to four compressors, of which some are alike or idle, and some valves with no maximum.
 fn varied(take drawn: Platform, seed: u64) -> Platform {
   var rng = random.new(seed)

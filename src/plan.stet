@@ -201,6 +201,8 @@ pub fn Plan.streams(self, network: Network, system: System) -> List<Stream> {
   })
 }
 
+pub fn Plan.steps(self) -> List<Size> { @points.map(point => point.steps) }
+
 pub fn Plan.steps_in(self, system: System) -> List<Size> {
   system.members.map(member => @points[member.well].steps)
 }

@@ -1,4 +1,5 @@
 // Writes a plan as tables for the people who will set the valves.
+import json
 import printf
 import unicode
 import ./cutback { Cutback, covers_every_loss, steps_at, turns_down }
@@ -31,6 +32,23 @@ pub fn report(network: Network, plan: Plan, route: Route?, cutbacks: [Cutback]) 
   }
 
   sections.join("\n")
+}
+
+// What to say in place of the report, if there's no plan.
+pub fn no_plan_message(platform: Platform) -> Text {
+  var limits: List<Text> = [
+    "{platform.gas_capacity().with_commas()} Sm3/d of gas",
+    "{platform.water_limit_sm3d.with_commas()} Sm3/d of water",
+  ]
+  if platform.max_turns is some(turns) { limits.push("max_turns of {turns}") }
+  for well in platform.wells {
+    if well.hold and well.steps_now is some(steps) {
+      setting = if steps == 0 { "shut" } else { "at {steps.with_noun("step", "steps")}" }
+      limits.push("{json.quote(well.name)} held {setting}")
+    }
+  }
+
+  "no plan was found within these limits: {limits.join("; ")}"
 }
 
 fn totals(network: Network, plan: Plan) -> Text {

@@ -67,7 +67,7 @@ fn gathered(network: Network, curves: Curves, now: Plan, plan: Plan) -> Plan {
 
 // Returns none if these turns would leave an open well that doesn't flow.
 fn after(network: Network, curves: Curves, now: Plan, turns: [Setting]) -> Plan? {
-  var steps = now.points.map(point => point.steps)
+  var steps = now.steps()
   for turn in turns { steps[turn.well] = turn.steps }
   all_flowing(network, curves, steps)
 }

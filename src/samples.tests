@@ -156,3 +156,22 @@ pub fn weak_wells_platform(seed: u64, well_count: Size) -> Platform {
     pipelines: [Pipeline { name: "R", length_m: rise_m, rise_m, diameter_mm, into: none }],
   }
 }
+
+// One of those three kinds of platform, with today's valves anywhere, and some beyond their range.
+// Some wells are held, and the turns are often limited.
+pub fn drawn_with_today(seed: u64, well_count: Size) -> Platform {
+  var rng = random.new(seed + 33_333)
+  var platform = match seed % 3 {
+    0 => random_platform(seed, well_count, 4)
+    1 => deep_water_platform(seed, well_count)
+    else => weak_wells_platform(seed, well_count)
+  }
+
+  for edit well in platform.wells {
+    well.steps_now = if rng.chance(0.05) { 5 } else { rng.between(0, 4) }
+    well.hold = rng.chance(0.15)
+  }
+
+  if rng.chance(0.7) { platform.max_turns = rng.between(0, well_count) }
+  platform
+}

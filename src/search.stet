@@ -1,17 +1,19 @@
-// Looks for the plan with the most oil. It starts with every well shut, and only ever moves to a
-// plan that has passed the check of the rules. Where it can, it tries every combination of
-// settings.
+// Looks for the plan with the most oil. It only ever moves to a plan that has passed the check of
+// the rules. Where it can, it tries every combination of settings.
+part replan
+
 import parallel
 import ./combinations { combination_count, every_choice, every_outcome, outcome }
 import ./company { openings_in_company }
 import ./knapsack { rearrangements }
-import ./leeway { unbound }
+import ./leeway { Leeway, leeway_of, unbound }
 import ./network { Network, System }
 import ./plan { Plan, all_shut, exact_oil, is_allowed, obeys_rules, shut }
 import ./platform { Platform }
 import ./propose { Proposal, room_left, small_changes }
 import ./rough { rough_plans }
 import ./survey { Menu, Surveyor, highest_steps }
+import ./today { todays_plan }
 
 const rearrangements_tried = 40
 
@@ -22,49 +24,78 @@ const rough_budget = 1000
 // so that a file gives the same plan on any machine.
 const effort_limit = 200_000
 
-// The gas that there is, in Sm3/d, and the most steps that each well may get.
-data Limits { gas: Int, highest: List<Size> }
+// The gas that there is, in Sm3/d, the most steps that each well may get, and the valves that may
+// be turned.
+data Limits { gas: Int, highest: List<Size>, leeway: Leeway = unbound }
+
+// The holds and `max_turns` leave no plan that the search can find.
+pub data NoPlan { platform: Platform }
 
 // Rule 6: with few enough combinations up to these steps, none leads to an allowed plan that has
-// more oil than this one.
-pub spec fn is_unbeaten(network: Network, gas: Int, highest: [Size], plan: Plan) -> Bool {
+// more oil than this one, or as much with fewer turns.
+pub spec fn is_unbeaten(
+  network: Network,
+  gas: Int,
+  highest: [Size],
+  leeway: Leeway,
+  plan: Plan,
+) -> Bool {
   opaque
 
-  combination_count(network.platform, highest, unbound) > 5000 or every steps: List<Size> {
-    if outcome(network, gas, highest, unbound, steps) is some(rival)
+  combination_count(network.platform, highest, leeway) > 5000 or every steps: List<Size> {
+    if outcome(network, gas, highest, leeway, steps) is some(rival)
         and obeys_rules(network, gas, rival)
         and rival.points.size == highest.size
-        and (every well, point in rival.points { point.steps <= highest[well] }) {
-      exact_oil(network.platform, rival) <= exact_oil(network.platform, plan)
+        and (every well, point in rival.points { point.steps <= highest[well] })
+        and leeway.allows(rival.steps()) {
+      is_as_good(network.platform, leeway, plan, rival)
     }
   }
 }
 
+spec fn is_as_good(platform: Platform, leeway: Leeway, plan: Plan, rival: Plan) -> Bool {
+  exact_oil(platform, plan) > exact_oil(platform, rival)
+    or (exact_oil(platform, plan) == exact_oil(platform, rival)
+      and leeway.turns(plan.steps()) <= leeway.turns(rival.steps()))
+}
+
+fn beats(platform: Platform, leeway: Leeway, plan: Plan, rival: Plan) -> Bool {
+  claim result == not is_as_good(platform, leeway, rival, plan)
+
+  (oil, rival_oil) = (plan.oil(platform), rival.oil(platform))
+  oil > rival_oil or (oil == rival_oil and leeway.turns(plan.steps()) < leeway.turns(rival.steps()))
+}
+
 pub fn best_plan(network: Network) -> Plan {
-  claim obeys_rules(network, network.platform.gas_capacity(), result)
-  claim is_unbeaten(
-    network,
-    network.platform.gas_capacity(),
-    highest_steps(network.platform),
-    result,
-  )
+  spec gas = network.platform.gas_capacity()
+  spec highest = highest_steps(network.platform)
+  spec leeway = leeway_of(network.platform)
+  claim if succeeds { obeys_rules(network, gas, result) }
+  claim if succeeds { is_unbeaten(network, gas, highest, leeway, result) }
 
   // A cutback with nothing to cut ends at the plan itself, and may be within the limit when the
   // plan isn't.
-  claim if combination_count(network.platform, highest_steps(network.platform), unbound) > 5000
+  claim if succeeds
+      and combination_count(network.platform, highest, leeway) > 5000
       and can_spare_a_compressor(network.platform, result) {
-    is_unbeaten(
-      network,
-      network.platform.gas_capacity(),
-      result.points.map(point => point.steps),
-      result,
-    )
+    is_unbeaten(network, gas, result.steps(), leeway, result)
   }
 
   platform = network.platform
-  limits = Limits { gas: platform.gas_capacity(), highest: highest_steps(platform) }
-  found = best_within(network, limits)
-  if every_choice(platform, limits.highest) is none and can_spare_a_compressor(platform, found) {
+  limits = Limits {
+    gas: platform.gas_capacity(),
+    highest: highest_steps(platform),
+    leeway: leeway_of(platform),
+  }
+
+  found = if todays_plan(network) is some(today) {
+    best_from(network, limits, today) else fail NoPlan { platform }
+  } else {
+    best_within(network, limits)
+  }
+
+  if every_choice(platform, limits.highest, limits.leeway) is none
+      and can_spare_a_compressor(platform, found) {
     unbeaten_from_below(network, limits, found)
   } else {
     found
@@ -80,12 +111,12 @@ fn can_spare_a_compressor(platform: Platform, plan: Plan) -> Bool {
 fn unbeaten_from_below(network: Network, limits: Limits, take found: Plan) -> Plan {
   proved require is_within(network, limits, found)
   claim is_within(network, limits, result)
-  claim is_unbeaten(network, limits.gas, result.points.map(point => point.steps), result)
+  claim is_unbeaten(network, limits.gas, result.steps(), limits.leeway, result)
 
   var surveyor = Surveyor(limits.highest), best = found
   loop {
-    below = Limits { ..limits, highest: best.points.map(point => point.steps) }
-    plans = every_outcome(network, below.gas, below.highest, unbound) else return best
+    below = Limits { ..limits, highest: best.steps() }
+    plans = every_outcome(network, below.gas, below.highest, below.leeway) else return best
     lower = best_of(network, below, plans, best)
     if lower == best { return best }
     best = climb(network, limits, edit surveyor, lower, none)
@@ -97,14 +128,15 @@ pub fn best_reduction(network: Network, plan: Plan, gas: Int) -> Plan {
   proved require gas >= 0, plan.points.size == network.platform.wells.size
   claim obeys_rules(network, gas, result)
   claim every index, point in result.points { point.steps <= plan.points[index].steps }
-  claim is_unbeaten(network, gas, plan.points.map(point => point.steps), result)
+  claim is_unbeaten(network, gas, plan.steps(), unbound, result)
 
-  best_within(network, Limits { gas, highest: plan.points.map(point => point.steps) })
+  best_within(network, Limits { gas, highest: plan.steps() })
 }
 
 spec fn is_within(network: Network, limits: Limits, plan: Plan) -> Bool {
   obeys_rules(network, limits.gas, plan)
     and plan.points.size == limits.highest.size
+    and limits.leeway.allows(plan.steps())
     and every index, point in plan.points { point.steps <= limits.highest[index] }
 }
 
@@ -113,6 +145,7 @@ fn fits(network: Network, limits: Limits, plan: Plan) -> Bool {
 
   plan.points.size == limits.highest.size
     and (every index, point in plan.points { point.steps <= limits.highest[index] })
+    and limits.leeway.allows(plan.steps())
     and is_allowed(network, limits.gas, plan)
 }
 
@@ -120,8 +153,9 @@ fn fits(network: Network, limits: Limits, plan: Plan) -> Bool {
 // a tie is settled in the same way on a small platform as on a large one.
 fn best_within(network: Network, limits: Limits) -> Plan {
   proved require limits.gas >= 0, limits.highest.size == network.platform.wells.size
+  proved require limits.leeway == unbound
   claim is_within(network, limits, result)
-  claim is_unbeaten(network, limits.gas, limits.highest, result)
+  claim is_unbeaten(network, limits.gas, limits.highest, unbound, result)
 
   var surveyor = Surveyor(limits.highest)
   found = explore(network, limits, edit surveyor)
@@ -132,34 +166,47 @@ fn best_within(network: Network, limits: Limits) -> Plan {
   }
 }
 
-// The plan that fits with the most oil, and then the least gas, if it has more oil than `found`.
+// The best of these plans that fits and beats `found`, or else `found`.
 fn best_of(network: Network, limits: Limits, plans: [Plan], found: Plan) -> Plan {
   proved require is_within(network, limits, found)
   claim is_within(network, limits, result)
-  claim exact_oil(network.platform, result) >= exact_oil(network.platform, found)
+  claim is_as_good(network.platform, limits.leeway, result, found)
   claim every plan in plans {
     if is_within(network, limits, plan) {
-      exact_oil(network.platform, plan) <= exact_oil(network.platform, result)
+      is_as_good(network.platform, limits.leeway, result, plan)
+    }
+  }
+
+  better = plans.filter(plan => beats(network.platform, limits.leeway, plan, found))
+  best_fit(network, limits, better) else found
+}
+
+// The plan that fits with the most oil, then the fewest turns, and then the least gas.
+fn best_fit(network: Network, limits: Limits, plans: [Plan]) -> Plan? {
+  claim if result is some(best) { is_within(network, limits, best) and plans.has(best) }
+  claim every plan in plans {
+    if is_within(network, limits, plan) {
+      result is some(best) and is_as_good(network.platform, limits.leeway, best, plan)
     }
   }
 
   platform = network.platform
-  ranked = plans.sorted_by(plan => (-plan.oil(platform), plan.gas(platform)))
+  ranked = plans.sorted_by(plan => {
+    (-plan.oil(platform), limits.leeway.turns(plan.steps()), plan.gas(platform))
+  })
+
   prove every plan in plans { ranked.has(plan) }
   prove every i in 0..ranked.size {
-    every j in i..ranked.size {
-      exact_oil(platform, ranked[j]) <= exact_oil(platform, ranked[i])
-    }
+    every j in i..ranked.size { is_as_good(platform, limits.leeway, ranked[i], ranked[j]) }
   }
 
   for at, plan in ranked {
     invariant every earlier in 0..at { not is_within(network, limits, ranked[earlier]) }
 
-    if plan.oil(platform) <= found.oil(platform) { break }
     if fits(network, limits, plan) { return plan }
   }
 
-  found
+  none
 }
 
 // A well that has to stay open, or stay shut, for one climb.
