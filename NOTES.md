@@ -28,6 +28,7 @@ Rules 1 to 4 are for what the program tells anyone to set. Today's settings may 
 - Gas is left unused if more of it would add no oil. But a valve isn't turned from today's setting just to save gas.
 - Oil is compared exactly, and not as it's printed, both between plans and between turns on the way to the plan.
 - A valve that's outside its well's injection range today has to be turned, which uses one of `max_turns`. If it's held there, there's no plan.
+- "No turns are left" means that opening that one well, with no other change, would keep the rules and add oil. A valve with over 100 settings within the spare gas is tried at a spread of them.
 - `steps_now` may be more than the well or the compressors allow. It's refused only if today's gas is too much to count, at over 2^56 Sm3/d.
 - A cutback never opens a valve, even where that would save oil. To plan afresh for a long outage, take the compressor out of the file.
 - A cutback starts with the valve that loses the least oil for the gas that it frees. A cut waits if making it now would break a rule or kill a neighbor, and if none can be made alone, the rest are made together.

@@ -65,6 +65,13 @@ pub fn all_flowing(network: Network, curves: Curves, steps: [Size]) -> Plan? {
   plan
 }
 
+// The same for this plan's steps, once these valves are turned.
+pub fn all_flowing_after(network: Network, curves: Curves, plan: Plan, turns: [Setting]) -> Plan? {
+  var steps = plan.steps()
+  for turn in turns { steps[turn.well] = turn.steps }
+  all_flowing(network, curves, steps)
+}
+
 // The same for one system, given its members' steps.
 fn flowing_points(network: Network, curves: Curves, system: System, steps: [Size]) -> List<Point>? {
   sources = sources_of(network, curves, system, steps)

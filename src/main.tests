@@ -88,7 +88,9 @@ test "today's settings are shown, with the rules that they break and the way to 
   expect_report(each("three_turns", "over_the_limits"))
 }
 
-test "the plan keeps to max_turns" { expect_report(each("no_turns", "no_stable_flow")) }
+test "the plan keeps to the holds and max_turns, and says which wells they keep shut" {
+  expect_report(each("no_turns", "no_stable_flow", "held", "one_turn_left"))
+}
 
 test "with no plan, it prints nothing, gives the limits in force and exits with 4" with scenarios {
   with_tool(() => {

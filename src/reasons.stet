@@ -1,10 +1,18 @@
 // Says what stands in the way of opening each shut well, if the other valves stay as they are.
+import parallel
+import ./balance { Curves, Setting, all_flowing_after, settings_of }
+import ./leeway { leeway_of }
 import ./network { Network }
-import ./plan { Plan }
+import ./plan { Plan, is_allowed }
 import ./propose { Room, room_left }
 import ./survey { Menu, Surveyor, highest_steps, lowest_steps }
 
+// How many of a fine valve's settings are tried, to see whether one more turn would open its well.
+const settings_tried = 100
+
 pub table Reason | text: Str {
+  held           | "it is held shut"
+  no_turns       | "no turns are left"
   no_setting     | "no valve step is above its minimum and within its maximum and the compressors"
   cannot_flow    | "it has no stable flow against its back pressure, or lift gas can't get into it"
   no_gain        | "it would add no oil, once its push on other wells is counted"
@@ -21,11 +29,42 @@ pub fn why_shut(network: Network, plan: Plan) -> List<Reason?> {
   var surveyor = Surveyor(highest)
   menus = surveyor.survey(network, plan)
   room = room_left(platform, platform.gas_capacity(), plan)
+  leeway = leeway_of(platform)
+  is_out_of_turns = platform.max_turns == leeway.turns(plan.steps())
+  var curves = Curves()
   List.filled_by(plan.points.size, index => {
     if plan.points[index].steps > 0 { return none }
-    if lowest_steps(platform, platform.wells[index]) > highest[index] { return :no_setting }
+    if leeway.is_held(index) { return :held }
+    lowest = lowest_steps(platform, platform.wells[index])
+    if lowest > highest[index] { return :no_setting }
+
+    // A well that the plan shuts has its turn already.
+    if is_out_of_turns and not leeway.is_turn(index, 0) {
+      settings = spread_over(index, lowest, min(highest[index], room.steps))
+        + menus[index].map(move => move.setting)
+      if would_add_oil(network, edit curves, plan, settings) { return :no_turns }
+    }
+
     obstacle(menus[index], room)
   })
+}
+
+fn spread_over(well: Size, lowest: Int, highest: Int) -> List<Setting> {
+  count = min(highest - lowest + 1, settings_tried)
+  List.filled_by(max(count, 0), at => {
+    Setting { well, steps: lowest + (highest - lowest) * at / max(count - 1, 1) }
+  })
+}
+
+// Whether one of these settings, with no other change, leads to an allowed plan with more oil.
+fn would_add_oil(network: Network, edit curves: Curves, plan: Plan, settings: [Setting]) -> Bool {
+  platform = network.platform
+  curves.prepare(network, settings_of(plan) + settings)
+  parallel.find_where(settings, setting => {
+    all_flowing_after(network, curves, plan, [setting]) is some(next)
+      and next.oil(platform) > plan.oil(platform)
+      and is_allowed(network, platform.gas_capacity(), next)
+  }) is not none
 }
 
 fn obstacle(menu: Menu, room: Room) -> Reason {

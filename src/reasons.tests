@@ -1,6 +1,6 @@
 import ./balance { Setting }
 import ./platform { Compressor, Platform, Well }
-import ./samples { platform_of, tired_well }
+import ./samples { platform_of, set_today, tired_well }
 import ./search { best_plan }
 import ./survey { Move }
 
@@ -36,4 +36,29 @@ test "a well that loses to a better one says what ran out" {
 test "a well that there's room for, and that would add oil, is blamed on the check" {
   move = Move { setting: Setting { well: 0, steps: 2 }, steps: 2, oil: 5.0, water: 10.0 }
   expect obstacle([move], Room { steps: 2, water: 10.0 }) == :borderline
+}
+
+test "a well that's held shut says so, whatever else is wrong with it" {
+  held = Well { ..tired_well(), hold: true, max_injection_sm3d: each(15_000, 100_000) }
+  expect reasons_on(Platform { ..set_today(platform_of([held]), [0]), max_turns: 0 }) == [:held]
+}
+
+test "the turns are blamed only if one more would open the well" {
+  wells: List<Well> = [
+    tired_well("Open"),
+    tired_well("Good"),
+    Well { ..tired_well("Empty"), reservoir_bar: 20.0 },
+    Well { ..tired_well("Watered"), water_fraction: 1 },
+    Well { ..tired_well("Greedy"), min_injection_sm3d: 150_000, max_injection_sm3d: none },
+  ]
+
+  stuck = Platform { ..set_today(platform_of(wells), [5, 0, 0, 0, 0]), max_turns: 0 }
+  expect reasons_on(stuck) == [none, :no_turns, :cannot_flow, :no_gain, :no_gas]
+  expect reasons_on(Platform { ..stuck, water_limit_sm3d: 600 })[1] == :no_water_room
+}
+
+test "a well that the last turn shuts isn't short of a turn" {
+  wet = Well { ..tired_well(), water_fraction: 0.9 }
+  flooded = Platform { ..set_today(platform_of([wet]), [5]), water_limit_sm3d: 10, max_turns: 1 }
+  expect reasons_on(flooded) == [:no_water_room]
 }

@@ -2,7 +2,7 @@
 //
 // Today's settings may break the rules, so a stage is solved afresh, and not from the one before.
 import parallel
-import ./balance { Curves, Setting, all_flowing, settings_of }
+import ./balance { Curves, Setting, all_flowing_after, settings_of }
 import ./cutback { steps_at }
 import ./network { Network }
 import ./plan { Plan, is_allowed, obeys_rules }
@@ -48,7 +48,7 @@ fn turns_left(now: Plan, plan: Plan) -> List<Setting> {
 // the first in the file.
 fn best_single_turn(network: Network, curves: Curves, now: Plan, plan: Plan) -> Plan? {
   parallel
-    .map(turns_left(now, plan), turn => after(network, curves, now, [turn]))
+    .map(turns_left(now, plan), turn => all_flowing_after(network, curves, now, [turn]))
     .filter_map(next => copy next)
     .sorted_by(next => -next.oil(network.platform))
     .first_where(next => is_allowed(network, network.platform.gas_capacity(), next))
@@ -58,16 +58,9 @@ fn best_single_turn(network: Network, curves: Curves, now: Plan, plan: Plan) -> 
 fn gathered(network: Network, curves: Curves, now: Plan, plan: Plan) -> Plan {
   downs_first = turns_left(now, plan).sorted_by(turn => turn.steps > now.points[turn.well].steps)
   for count in 2..downs_first.size {
-    next = after(network, curves, now, downs_first[..count]) else continue
+    next = all_flowing_after(network, curves, now, downs_first[..count]) else continue
     if is_allowed(network, network.platform.gas_capacity(), next) { return next }
   }
 
   copy plan
-}
-
-// Returns none if these turns would leave an open well that doesn't flow.
-fn after(network: Network, curves: Curves, now: Plan, turns: [Setting]) -> Plan? {
-  var steps = now.steps()
-  for turn in turns { steps[turn.well] = turn.steps }
-  all_flowing(network, curves, steps)
 }
