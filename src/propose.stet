@@ -4,8 +4,8 @@ import ./plan { Plan, units_per_sm3 }
 import ./platform { Platform }
 import ./survey { Menu, Move, sm3 }
 
-// What a plan leaves unused, in valve steps and in Sm3/d.
-pub data Room { steps: Int, water: F64 }
+// What a plan leaves unused, in valve steps, in Sm3/d and in turns.
+pub data Room { steps: Int, water: F64, turns: Int = 0 }
 
 pub fn room_left(platform: Platform, gas: Int, plan: Plan) -> Room {
   Room {
@@ -25,7 +25,10 @@ pub fn small_changes(menus: [Menu], room: Room) -> List<Proposal> {
   var proposals = List<Proposal>()
   for index, menu in menus {
     for move in menu {
-      if move.oil > 0.0 and move.steps <= room.steps and move.water <= room.water {
+      if move.oil > 0.0
+          and move.steps <= room.steps
+          and move.water <= room.water
+          and move.turns <= room.turns {
         proposals.push(Proposal { moves: [move], oil: move.oil })
       }
     }
@@ -41,7 +44,10 @@ fn best_pairs(first: Menu, second: Menu, room: Room) -> List<Proposal> {
   for a in first {
     for b in second {
       oil = a.oil + b.oil
-      if oil > to_beat and a.steps + b.steps <= room.steps and a.water + b.water <= room.water {
+      if oil > to_beat
+          and a.steps + b.steps <= room.steps
+          and a.water + b.water <= room.water
+          and a.turns + b.turns <= room.turns {
         best.insert(best.partition_point(each => each.oil >= oil), Proposal { moves: [a, b], oil })
         best.truncate(kept_per_pair)
         if best.size == kept_per_pair { to_beat = best[kept_per_pair - 1].oil }

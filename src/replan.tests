@@ -1,7 +1,7 @@
 import ./balance { Curves, Setting, all_flowing }
 import ./cutback { cutbacks }
 import ./platform { Compressor, Well }
-import ./samples { drawn_with_today, platform_of, set_today, tired_well }
+import ./samples { drawn_with_today, example_json, platform_of, set_today, tired_well }
 
 fn planned(platform: Platform) -> List<Size> { best_plan(Network(platform)).steps() }
 
@@ -84,4 +84,27 @@ test "with few combinations, the plan is the best that trying everything finds, 
   }
 
   expect score(network.platform, plan) is some(own) and own == best_score(network)
+}
+
+fn example_at(steps: [Size]) -> Platform { set_today(platform.parse(example_json), steps) }
+
+test "with too many combinations, the turns still go to the valves that gain the most" {
+  two_turns = Platform { ..example_at([20, 0, 22, 12, 0, 0, 0, 0]), max_turns: 2 }
+  expect every_choice(two_turns, highest_steps(two_turns), leeway_of(two_turns)) is none
+
+  // Trying all of them gives the same.
+  expect planned(two_turns) == [20, 0, 22, 12, 0, 22, 14, 0]
+}
+
+test "with too many combinations, settings that keep the rules are kept or bettered" {
+  set_time_limit(120s)
+  coarse = drawn_with_today(u64(each(0..9)), 4)
+  steps = planned(Platform { ..coarse, max_turns: none }) catch _ { return }
+  var fine = set_today(coarse, steps.map(each => each * 50))
+  fine.valve_step_sm3d /= 50
+  network = Network(fine)
+  today = todays_plan(network) else panic("every well has steps_now")
+  plan = best_plan(network)
+  expect score(fine, plan) is not none
+  expect plan.oil(fine) > today.oil(fine) or plan == today
 }

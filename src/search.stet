@@ -10,7 +10,7 @@ import ./leeway { Leeway, leeway_of, unbound }
 import ./network { Network, System }
 import ./plan { Plan, all_shut, exact_oil, is_allowed, obeys_rules, shut }
 import ./platform { Platform }
-import ./propose { Proposal, room_left, small_changes }
+import ./propose { Proposal, Room, room_left, small_changes }
 import ./rough { rough_plans }
 import ./survey { Menu, Surveyor, highest_steps }
 import ./today { todays_plan }
@@ -113,7 +113,7 @@ fn unbeaten_from_below(network: Network, limits: Limits, take found: Plan) -> Pl
   claim is_within(network, limits, result)
   claim is_unbeaten(network, limits.gas, result.steps(), limits.leeway, result)
 
-  var surveyor = Surveyor(limits.highest), best = found
+  var surveyor = Surveyor(limits.highest, limits.leeway), best = found
   loop {
     below = Limits { ..limits, highest: best.steps() }
     plans = every_outcome(network, below.gas, below.highest, below.leeway) else return best
@@ -326,6 +326,7 @@ fn climb(
 ) -> Plan {
   proved require is_within(network, limits, start)
   claim is_within(network, limits, result)
+  claim is_as_good(network.platform, limits.leeway, result, start)
 
   var best = start
   loop {
@@ -335,7 +336,8 @@ fn climb(
     }
 
     var moved = Set<Size>()
-    room = room_left(network.platform, limits.gas, best)
+    turns = limits.leeway.max_turns - limits.leeway.turns(best.steps())
+    room = Room { ..room_left(network.platform, limits.gas, best), turns }
     var proposals = rearrangements(menus, room, rearrangements_tried) + small_changes(menus, room)
     proposals.sort_by(proposal => -proposal.oil)
     while parallel.find_where(

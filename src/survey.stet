@@ -2,6 +2,7 @@
 // are.
 import parallel
 import ./balance { Curves, Setting, balance, rebalance }
+import ./leeway { Leeway, unbound }
 import ./network { Network, System }
 import ./plan { Plan, Point, units_per_sm3 }
 import ./platform { Platform, Well }
@@ -11,8 +12,9 @@ import ./platform { Platform, Well }
 const spread = 16
 
 // One valve's new setting, and what that adds to the platform's totals. Oil and water are in Sm3/d,
-// and count what the well's neighbors lose or gain.
-pub data Move { setting: Setting, steps: Int, oil: F64, water: F64 }
+// and count what the well's neighbors lose or gain. Going back to today's setting gives back a
+// turn.
+pub data Move { setting: Setting, steps: Int, oil: F64, water: F64, turns: Int = 0 }
 
 // The moves that are open to one well, from the least gas to the most.
 pub type Menu = List<Move>
@@ -20,14 +22,15 @@ pub type Menu = List<Move>
 // `highest` has the most steps that each well may get.
 pub type Surveyor {
   highest: List<Size>,
+  leeway: Leeway,
   curves: Curves,
   pub readonly moves_listed: Int = 0,
   // The members' menus, by a system's index and their steps. A search comes back to many of these.
   known: Map<(Size, List<Size>), List<Menu>>,
 }
 
-pub fn Surveyor.new(take highest: List<Size>) -> Surveyor {
-  Surveyor { highest, curves: Curves(), known: Map() }
+pub fn Surveyor.new(take highest: List<Size>, take leeway: Leeway = unbound) -> Surveyor {
+  Surveyor { highest, leeway, curves: Curves(), known: Map() }
 }
 
 // Returns a menu for each well.
@@ -47,9 +50,7 @@ pub fn Surveyor.survey(edit self, network: Network, plan: Plan) -> List<Menu> {
 fn Surveyor.measure(edit self, network: Network, system: System, plan: Plan) -> List<Menu> {
   steps = plan.steps_in(system)
   choices = system.members.map(member => {
-    lowest = lowest_steps(network.platform, network.platform.wells[member.well])
-    steps_to_try(lowest, @highest[member.well], plan.points[member.well].steps)
-      .map(each => Setting { well: member.well, steps: each })
+    @settings_to_try(network.platform, member.well, plan.points[member.well].steps)
   })
 
   @curves.prepare(network, choices.flat_map(settings => copy settings))
@@ -70,6 +71,13 @@ fn Surveyor.measure(edit self, network: Network, system: System, plan: Plan) -> 
   }
 
   menus
+}
+
+fn Surveyor.settings_to_try(self, platform: Platform, well: Size, now: Size) -> List<Setting> {
+  if @leeway.is_held(well) { return [] }
+  lowest = lowest_steps(platform, platform.wells[well])
+  today = @leeway.valves.get(well)?.steps_now else 0
+  steps_to_try(lowest, @highest[well], now, today).map(steps => Setting { well, steps })
 }
 
 // Closes in on the least gas that makes a shut well flow, as that may be all that there's gas or
@@ -98,7 +106,8 @@ fn Surveyor.toward_least_gas(
   moves
 }
 
-// Turns the valve of the system's member `at`. Returns none if the well can't flow there.
+// Turns the valve of the system's member `at`. Returns none if the well can't flow there, or if
+// that would kill one that's held.
 fn Surveyor.try_move(
   self,
   network: Network,
@@ -111,26 +120,30 @@ fn Surveyor.try_move(
   steps[at] = setting.steps
   points = try balance(network, @curves, system, steps)
   if points[at].steps != setting.steps { return none }
-  move_to(network, system, plan, setting, points)
+  @move_to(network, system, plan, setting, points)
 }
 
-fn move_to(
+fn Surveyor.move_to(
+  self,
   network: Network,
   system: System,
   plan: Plan,
   setting: Setting,
   points: [Point],
-) -> Move {
-  var steps = 0, oil = 0, water = 0
+) -> Move? {
+  var steps = 0, oil = 0, water = 0, turns = 0
   for at, member in system.members {
     well = network.platform.wells[member.well]
     before = plan.points[member.well]
+    if points[at].steps != before.steps and @leeway.is_held(member.well) { return none }
+    if @leeway.is_turn(member.well, points[at].steps) { turns += 1 }
+    if @leeway.is_turn(member.well, before.steps) { turns -= 1 }
     steps += points[at].steps - before.steps
     oil += points[at].oil(well) - before.oil(well)
     water += points[at].water(well) - before.water(well)
   }
 
-  Move { setting, steps, oil: sm3(oil), water: sm3(water) }
+  Move { setting, steps, oil: sm3(oil), water: sm3(water), turns }
 }
 
 pub fn sm3(units: Int) -> F64 { F64(units) / F64(units_per_sm3) }
@@ -156,13 +169,14 @@ pub fn highest_steps(platform: Platform) -> List<Size> {
   })
 }
 
-// Shut, settings spread from `lowest` to `highest`, and settings at doubling distances from `now`,
-// by which repeated surveys close in on the best of a fine valve's.
+// Shut, today's, settings spread from `lowest` to `highest`, and settings at doubling distances
+// from `now`, by which repeated surveys close in on the best of a fine valve's.
 //
 // `highest` may be all of the compressors' gas, of which the well can use only a sliver. So a shut
 // well is also tried at settings that grow by a quarter from `lowest`.
-fn steps_to_try(lowest: Int, highest: Size, now: Size) -> List<Size> {
+fn steps_to_try(lowest: Int, highest: Size, now: Size, today: Size = 0) -> List<Size> {
   var steps: List<Int> = [0]
+  if lowest <= today <= highest { steps.push(today) }
   if lowest <= highest {
     width = highest - lowest
     for part in 0..spread { steps.push(lowest + width * part / (spread - 1)) }
@@ -196,8 +210,7 @@ pub fn Surveyor.turned(self, network: Network, plan: Plan, settings: [Setting]) 
 // The settings at which a shut well is tried, of those at which it could flow straight into the
 // separator. No pipeline makes it easier than that.
 pub fn Surveyor.live_settings(edit self, network: Network, well: Size) -> List<Setting> {
-  lowest = lowest_steps(network.platform, network.platform.wells[well])
-  settings = steps_to_try(lowest, @highest[well], 0).map(steps => Setting { well, steps })
+  settings = @settings_to_try(network.platform, well, 0)
   @curves.prepare(network, settings)
   settings.filter(setting => @curves.has_curve(setting))
 }

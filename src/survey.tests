@@ -14,6 +14,11 @@ test "a fine valve is tried at a few settings, including its ends and the next o
   expect [0, 100, 4999, 5001, 100_000].all(each => steps.has(each))
 }
 
+test "a fine valve is tried at today's setting too, if that's within its range" {
+  expect steps_to_try(100, 100_000, 5000, today: 77_777).has(77_777)
+  expect steps_to_try(3, 8, 5, today: each(2, 5, 9)) == [0, 3, 4, 6, 7, 8]
+}
+
 test "a move says what turning that one valve does to the platform's totals" {
   network = Network(platform.parse(example_json))
   var surveyor = Surveyor(List.filled(8, Size(16)))
