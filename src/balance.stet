@@ -92,6 +92,25 @@ pub fn steady_points(
   if is_steady(network, alone) { points } else { none }
 }
 
+// A point for each member, even if it can't flow, and for each that can't, how many bars too high
+// its back pressure is. It's taken to flow at the end of its curve. Every open well has to have
+// one.
+pub fn overloaded_points(
+  network: Network,
+  curves: Curves,
+  system: System,
+  steps: [Size],
+) -> (List<Point>, List<F64>) {
+  sources = sources_of(network, curves, system, steps)
+  bars = settle(network, system, sources)
+    else return (steps.map(each => Point { steps: each, liters: 0 }), sources.map(_ => 0.0))
+
+  (
+    points_at(sources, bars, steps),
+    sources.map(source => source.overload(bars)).filter(bar => bar > 0.0),
+  )
+}
+
 // Pressures at which all of these wells flow, if there are any.
 //
 // Where a well only just flows, a guess can jump past the end of its curve and settle there. And

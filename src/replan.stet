@@ -16,11 +16,20 @@ fn climbs_from(network: Network, limits: Limits, today: Plan) -> List<Plan> {
 
   afresh = best_within(network, Limits { ..limits, leeway: unbound })
   var surveyor = Surveyor(limits.highest, limits.leeway), ends = List<Plan>()
-  for start in [today, afresh] {
-    if fits(network, limits, start) {
-      ends.push(climb(network, limits, edit surveyor, start, none))
-    }
+  for wanted in [today, afresh] {
+    if climb_near(network, limits, edit surveyor, wanted) is some(end) { ends.push(end) }
   }
 
   ends
+}
+
+// Climbs from this plan, or if it doesn't fit, from one near it that does.
+fn climb_near(network: Network, limits: Limits, edit surveyor: Surveyor, wanted: Plan) -> Plan? {
+  if fits(network, limits, wanted) { return climb(network, limits, edit surveyor, wanted, none) }
+  start = try repaired(network, edit surveyor, limits.gas, wanted.steps())
+  if fits(network, limits, start) {
+    climb(network, limits, edit surveyor, start, none)
+  } else {
+    none
+  }
 }

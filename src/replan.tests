@@ -108,3 +108,30 @@ test "with too many combinations, settings that keep the rules are kept or bette
   expect score(fine, plan) is not none
   expect plan.oil(fine) > today.oil(fine) or plan == today
 }
+
+// What the climbs find by themselves, which is all that a large platform gets.
+fn climbed_score(network: Network) -> (Int, Int)? {
+  platform = network.platform
+  limits = Limits {
+    gas: platform.gas_capacity(),
+    highest: highest_steps(platform),
+    leeway: leeway_of(platform),
+  }
+
+  today = todays_plan(network) else panic("every well has steps_now")
+  score(platform, try best_fit(network, limits, climbs_from(network, limits, today)))
+}
+
+test "the climbs find a plan wherever trying everything does, and lose little oil" {
+  set_time_limit(120s)
+  var found = 0, possible = 0
+  for seed in 0..45 {
+    network = Network(drawn_with_today(u64(seed), 4))
+    (climbed, best) = (climbed_score(network), best_score(network))
+    expect (climbed is none) == (best is none)
+    found += climbed?.0 else 0
+    possible += best?.0 else 0
+  }
+
+  expect found * 1000 >= possible * 995
+}

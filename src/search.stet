@@ -11,6 +11,7 @@ import ./network { Network, System }
 import ./plan { Plan, all_shut, exact_oil, is_allowed, obeys_rules, shut }
 import ./platform { Platform }
 import ./propose { Proposal, Room, room_left, small_changes }
+import ./repair { repaired }
 import ./rough { rough_plans }
 import ./survey { Menu, Surveyor, highest_steps }
 import ./today { todays_plan }

@@ -22,8 +22,8 @@ pub type Menu = List<Move>
 // `highest` has the most steps that each well may get.
 pub type Surveyor {
   highest: List<Size>,
-  leeway: Leeway,
-  curves: Curves,
+  pub readonly leeway: Leeway,
+  pub readonly curves: Curves,
   pub readonly moves_listed: Int = 0,
   // The members' menus, by a system's index and their steps. A search comes back to many of these.
   known: Map<(Size, List<Size>), List<Menu>>,
