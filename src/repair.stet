@@ -71,7 +71,6 @@ fn Repair.search(self, start: Trial) -> Plan? {
     trials.sort_by(trial => (-trial.strain, trial.plan.oil(@network.platform)))
     trials.remove_range(0, max(trials.size - trials_kept, 0))
     trial = try trials.pop()
-    if seen.has(trial.plan.steps()) { continue }
 
     // The check for stable flow is slow, so it's put off until a trial comes up.
     if not trial.is_checked {
@@ -85,8 +84,11 @@ fn Repair.search(self, start: Trial) -> Plan? {
     }
 
     if trial.strain == 0.0 { return trial.plan }
-    seen.add(trial.plan.steps())
-    next = @neighbors(trial, seen)
+
+    // It can only go round in circles while it gets no nearer, so that's all that it has to
+    // remember.
+    if trial.strain < least { seen.clear() }
+    next = @neighbors(trial, edit seen)
     fruitless = if trial.strain < least { 0 } else { fruitless + next.size }
     least = min(least, trial.strain)
     trials.append(next)
@@ -96,7 +98,7 @@ fn Repair.search(self, start: Trial) -> Plan? {
 }
 
 // The trials that one turn leads to. None adds a turn past `max_turns`.
-fn Repair.neighbors(self, trial: Trial, seen: Set<List<Size>>) -> List<Trial> {
+fn Repair.neighbors(self, trial: Trial, edit seen: Set<List<Size>>) -> List<Trial> {
   now = trial.plan.steps()
   most_turns = max(@leeway.max_turns, @leeway.turns(now))
   var fresh = List<(Size, List<Size>)>()
@@ -104,6 +106,7 @@ fn Repair.neighbors(self, trial: Trial, seen: Set<List<Size>>) -> List<Trial> {
     var steps = copy now
     steps[setting.well] = setting.steps
     if @leeway.turns(steps) > most_turns or seen.has(steps) { continue }
+    seen.add(steps)
     fresh.push((@network.system_of[setting.well], steps))
   }
 
@@ -117,7 +120,9 @@ fn Repair.with_system(self, trial: Trial, index: Size, steps: [Size]) -> Trial {
   var plan = copy trial.plan, overloads = copy trial.overloads
   (points, bars_over) = overloaded_points(@network, @curves, system, own)
   for at, member in system.members { plan.points[member.well] = points[at] }
-  overloads[index] = bars_over.sum(bar => 0.5 + bar / 10.0)
+
+  // One turn would shut an overloaded well, so it counts for less than 1 however bad it is.
+  overloads[index] = bars_over.sum(bar => 1.0 - 5.0 / (bar + 10.0))
   Trial { strain: overloads.sum() + @excess(plan), plan, overloads }
 }
 

@@ -20,6 +20,12 @@ fn climbs_from(network: Network, limits: Limits, today: Plan) -> List<Plan> {
     if climb_near(network, limits, edit surveyor, wanted) is some(end) { ends.push(end) }
   }
 
+  // Weak wells can drag each other down, so that shutting any but the last looks like no help.
+  if ends.is_empty()
+      and climb_near(network, limits, edit surveyor, all_shut(network)) is some(end) {
+    ends.push(end)
+  }
+
   ends
 }
 

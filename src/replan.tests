@@ -1,7 +1,7 @@
 import ./balance { Curves, Setting, all_flowing }
 import ./cutback { cutbacks }
 import ./platform { Compressor, Well }
-import ./samples { drawn_with_today, example_json, platform_of, set_today, tired_well }
+import ./samples { case_file, drawn_with_today, example_json, platform_of, set_today, tired_well }
 
 fn planned(platform: Platform) -> List<Size> { best_plan(Network(platform)).steps() }
 
@@ -134,4 +134,10 @@ test "the climbs find a plan wherever trying everything does, and lose little oi
   }
 
   expect found * 1000 >= possible * 995
+}
+
+test "a plan is found where no well on a riser flows today, and there are just enough turns" {
+  set_time_limit(120s)
+  dead = platform.parse(case_file("dead_riser.json"))
+  expect score(dead, best_plan(Network(dead))) is not none
 }
