@@ -10,9 +10,6 @@ import ./network { Network }
 import ./plan { Plan, all_shut, is_in_range }
 import ./survey { Surveyor, sm3 }
 
-// It gives up after solving this many settings without getting any nearer.
-const patience = 30_000
-
 const trials_kept = 1000
 
 // Each system has an overload, which is 0 if all of its open wells flow. The strain is about how
@@ -29,8 +26,15 @@ type Repair {
 }
 
 // Held valves start at today's setting, and the others at their `wanted` steps, or shut if those
-// can't be used. The plan hasn't been checked against the rules.
-pub fn repaired(network: Network, edit surveyor: Surveyor, gas: Int, wanted: [Size]) -> Plan? {
+// can't be used. It gives up after solving `patience` settings without getting any nearer. The plan
+// hasn't been checked against the rules.
+pub fn repaired(
+  network: Network,
+  edit surveyor: Surveyor,
+  gas: Int,
+  wanted: [Size],
+  patience: Int,
+) -> Plan? {
   leeway = copy surveyor.leeway
   var settings = List<Setting>(), steps = List<Size>()
   for well, valve in leeway.valves {
@@ -53,7 +57,7 @@ pub fn repaired(network: Network, edit surveyor: Surveyor, gas: Int, wanted: [Si
   }
 
   for index in 0..network.systems.size { start = repair.with_system(start, index, steps) }
-  repair.search(start)
+  repair.search(start, patience)
 }
 
 // Whether the setting is shut, or in range and able to flow against the separator alone.
@@ -64,7 +68,7 @@ fn is_usable(network: Network, curves: Curves, setting: Setting) -> Bool {
       and curves.has_curve(setting))
 }
 
-fn Repair.search(self, start: Trial) -> Plan? {
+fn Repair.search(self, start: Trial, patience: Int) -> Plan? {
   var trials: List<Trial> = [start], seen = Set<List<Size>>()
   var least = F64.infinity(), fruitless = 0
   while fruitless < patience {

@@ -9,7 +9,7 @@ fn repaired_today(platform: Platform) -> List<Size>? {
   leeway = leeway_of(platform)
   var surveyor = Surveyor(highest_steps(platform), leeway)
   today = leeway.valves.map(valve => valve.steps_now)
-  found = try repaired(network, edit surveyor, platform.gas_capacity(), today)
+  found = try repaired(network, edit surveyor, platform.gas_capacity(), today, patience: 1000)
   expect plan.is_allowed(network, platform.gas_capacity(), found) and leeway.allows(found.steps())
   found.steps()
 }

@@ -1,17 +1,21 @@
 // Looks for the best plan that today's settings, the holds and `max_turns` leave open.
 part of search
 
+// If no start is found there's no plan, so the search for one goes on for this many fruitless
+// tries.
+const patience_for_a_start = 30_000
+
 // Returns none if it finds no plan within the limits.
 fn best_from(network: Network, limits: Limits, today: Plan) -> Plan? {
   proved require limits.gas >= 0, limits.highest.size == network.platform.wells.size
 
   plans = every_outcome(network, limits.gas, limits.highest, limits.leeway)
-    else climbs_from(network, limits, today)
+    else [climbs_from(network, limits, today) else copy today]
   best_fit(network, limits, [today] + plans)
 }
 
-// Where the climbs end that start from today's settings, and from the plan that ignores them.
-fn climbs_from(network: Network, limits: Limits, today: Plan) -> List<Plan> {
+// Climbs from today's settings, and from the plan that ignores them.
+fn climbs_from(network: Network, limits: Limits, today: Plan) -> Plan? {
   proved require limits.gas >= 0, limits.highest.size == network.platform.wells.size
 
   afresh = best_within(network, Limits { ..limits, leeway: unbound })
@@ -21,21 +25,74 @@ fn climbs_from(network: Network, limits: Limits, today: Plan) -> List<Plan> {
   }
 
   // Weak wells can drag each other down, so that shutting any but the last looks like no help.
-  if ends.is_empty()
-      and climb_near(network, limits, edit surveyor, all_shut(network)) is some(end) {
-    ends.push(end)
-  }
-
-  ends
+  found = best_fit(network, limits, ends)
+    else climb_near(network, limits, edit surveyor, all_shut(network))
+  retry_turns(network, limits, edit surveyor, today, try found)
 }
 
 // Climbs from this plan, or if it doesn't fit, from one near it that does.
 fn climb_near(network: Network, limits: Limits, edit surveyor: Surveyor, wanted: Plan) -> Plan? {
+  claim if result is some(end) { is_within(network, limits, end) }
+
   if fits(network, limits, wanted) { return climb(network, limits, edit surveyor, wanted, none) }
-  start = try repaired(network, edit surveyor, limits.gas, wanted.steps())
-  if fits(network, limits, start) {
-    climb(network, limits, edit surveyor, start, none)
-  } else {
-    none
+  start = try fit_near(network, limits, edit surveyor, wanted.steps(), patience_for_a_start)
+  climb(network, limits, edit surveyor, start, none)
+}
+
+fn fit_near(
+  network: Network,
+  limits: Limits,
+  edit surveyor: Surveyor,
+  wanted: [Size],
+  patience: Int,
+) -> Plan? {
+  claim if result is some(near) { is_within(network, limits, near) }
+
+  near = try repaired(network, edit surveyor, limits.gas, wanted, patience)
+  if fits(network, limits, near) { near } else { none }
+}
+
+// A climb adds up the effects of its moves, so it can miss a better use for a turn that it has
+// spent. Nor does it take back a turn that gained nothing. This takes back each one, and climbs
+// again.
+fn retry_turns(
+  network: Network,
+  limits: Limits,
+  edit surveyor: Surveyor,
+  today: Plan,
+  take found: Plan,
+) -> Plan {
+  proved require is_within(network, limits, found)
+
+  wells = today.points.size
+  var best = found, tries = 0, last_gain = 0
+  while tries < last_gain + wells and surveyor.moves_listed < effort_limit {
+    well = tries % wells
+    tries += 1
+    if best.points[well].steps == today.points[well].steps { continue }
+    wanted = without_turn(network, today.steps(), best.steps(), well)
+    start = fit_near(network, limits, edit surveyor, wanted, patience: 1) else continue
+    pin = Pin { well, is_open: start.points[well].steps > 0, is_fixed: true }
+    adjusted = climb(network, limits, edit surveyor, start, pin)
+    next = climb(network, limits, edit surveyor, adjusted, none)
+    if beats(network.platform, limits.leeway, next, best) { (best, last_gain) = (next, tries) }
   }
+
+  best
+}
+
+// If a like well has been turned to this one's setting for today, the two swap, which may cost no
+// oil.
+fn without_turn(network: Network, today: [Size], take steps: List<Size>, well: Size) -> List<Size> {
+  for other, model in network.models {
+    if steps[other] == today[well]
+        and steps[other] != today[other]
+        and model == network.models[well] {
+      steps[other] = steps[well]
+      break
+    }
+  }
+
+  steps[well] = today[well]
+  steps
 }

@@ -119,7 +119,7 @@ fn climbed_score(network: Network) -> (Int, Int)? {
   }
 
   today = todays_plan(network) else panic("every well has steps_now")
-  score(platform, try best_fit(network, limits, climbs_from(network, limits, today)))
+  score(platform, try climbs_from(network, limits, today))
 }
 
 test "the climbs find a plan wherever trying everything does, and lose little oil" {
@@ -140,4 +140,29 @@ test "a plan is found where no well on a riser flows today, and there are just e
   set_time_limit(120s)
   dead = platform.parse(case_file("dead_riser.json"))
   expect score(dead, best_plan(Network(dead))) is not none
+}
+
+test "a turn goes to the best of the valves that could have it, though their effects don't add up" {
+  var crowded = Platform {
+    ..example_at([5, 19, 8, 8, 8, 5, 0, 0]),
+    max_turns: 2,
+    water_limit_sm3d: 2179,
+    compressors: [Compressor { name: "K", capacity_sm3d: 200_000 }],
+  }
+
+  crowded.wells[6].hold = true
+
+  // Trying every combination gives the same.
+  expect planned(crowded) == [11, 0, 8, 8, 8, 5, 0, 0]
+}
+
+test "with too many combinations, like wells aren't turned just to swap their settings" {
+  steps: List<Size> = each([50, 51, 50, 51, 20], [20, 51, 51, 50, 50], [51, 50, 20, 50, 51])
+  like = Platform {
+    ..set_today(platform_of(List.filled(5, tired_well())), steps),
+    valve_step_sm3d: 1000,
+    compressors: [Compressor { name: "K", capacity_sm3d: 252_000 }],
+  }
+
+  expect planned(like) == steps.map(own => max(own, 50))
 }

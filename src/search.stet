@@ -210,8 +210,9 @@ fn best_fit(network: Network, limits: Limits, plans: [Plan]) -> Plan? {
   none
 }
 
-// A well that has to stay open, or stay shut, for one climb.
-data Pin { well: Size, is_open: Bool }
+// A well that has to stay open, or stay shut, for one climb. If it's fixed, its valve isn't turned
+// at all.
+data Pin { well: Size, is_open: Bool, is_fixed: Bool = false }
 
 // Wells on one pipeline can crowd each other out, so a plan that no proposal improves may still
 // have the wrong ones open. This pins each well the other way in turn, and lets the rest adjust to
@@ -333,7 +334,9 @@ fn climb(
   loop {
     var menus = surveyor.survey(network, best)
     if pin is some(held) {
-      menus[held.well].retain(move => (move.setting.steps > 0) == held.is_open)
+      menus[held.well].retain(
+        move => not held.is_fixed and (move.setting.steps > 0) == held.is_open
+      )
     }
 
     var moved = Set<Size>()
