@@ -5,7 +5,8 @@ import server/scenarios { CommandResult, run_command }
 import ./platform { Compressor, Fluid, Pipeline, Platform, Well }
 import ./printout { expect_true_to }
 import ./samples {
-  case_file, deep_water_platform, platform_of, random_platform, tired_well, weak_wells_platform,
+  case_file, deep_water_platform, drawn_with_today, platform_of, random_platform, set_today,
+  tired_well, weak_wells_platform,
 }
 
 const example: Str = embed "../examples/platform.json"
@@ -130,6 +131,22 @@ test "on drawn platforms, an operator who follows the printed tables keeps every
     each(random_platform(seed, 4, 4), deep_water_platform(seed, 4), weak_wells_platform(seed, 4)),
     seed,
   )
+  _ = expect_true_to(drawn, answer(json.encode(drawn)))
+}
+
+test "from any settings, an operator who follows the printed turns keeps every rule" (seed: u64) {
+  set_time_limit(120s)
+  drawn = drawn_with_today(seed, 4)
+
+  // Tests of the search check that there's no plan only where there can be none.
+  printed = answer(json.encode(drawn)) catch search.NoPlan(_) { return }
+  _ = expect_true_to(drawn, printed)
+}
+
+test "any well gets a true report from any setting" (well: Well, steps_now: u32) {
+  set_time_limit(120s)
+  odd = Well { ..well, name: "Odd", pipeline: none, hold: false }
+  drawn = set_today(platform_of([odd, tired_well()]), [each<Size>(steps_now, steps_now % 20), 3])
   _ = expect_true_to(drawn, answer(json.encode(drawn)))
 }
 

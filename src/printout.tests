@@ -58,6 +58,12 @@ fn outcome_at(platform: Platform, steps: [Size]) -> Outcome {
 pub fn expect_true_to(platform: Platform, report: Str) -> Int {
   sections = sections_of(report)
   steps = expect_settings(platform, sections[0], sections[1][2..])
+  today = sections.find_where(section => section[0][0] == "Today's")
+  expect (today is not none) == platform.wells.any(well => well.steps_now is not none)
+  if today is some(at) {
+    expect_way_to(platform, sections[0][0][1], steps, sections[at], sections[at + 1])
+  }
+
   cutbacks = sections.filter(section => section[0][0] == "If")
   expect cutbacks.size == platform.compressors.size
   var cuts = 0
@@ -89,7 +95,7 @@ fn expect_settings(platform: Platform, totals: Section, rows: [List<Text>]) -> L
   steps
 }
 
-// Follows the table from the top, and returns how many cuts it has.
+// Returns how many cuts the table has.
 fn expect_cutback(platform: Platform, planned: [Size], lost: Compressor, section: Section) -> Int {
   others = platform.compressors.filter(other => other.name != lost.name)
   gas_left = others.sum(other => Int(other.capacity_sm3d))
@@ -99,13 +105,21 @@ fn expect_cutback(platform: Platform, planned: [Size], lost: Compressor, section
   expect (section.size == 1) == is_enough
   if is_enough { return 0 }
 
+  (steps, turns) = follow(platform, planned, section)
+  expect every well, own in steps { own <= planned[well] }
+  expect steps.sum() * platform.valve_step_sm3d <= gas_left
+  turns
+}
+
+// Follows a table of turns from the top. Returns where the valves end up, and how many were turned.
+fn follow(platform: Platform, start: [Size], section: Section) -> (List<Size>, Int) {
   rows = section[2..].filter(row => row[0] != "Make")
-  var steps = copy planned, stages = 0
+  var steps = copy start, stages = 0
   for at, row in rows {
     well = platform.wells.find_where(each => each.name == row[0]) else panic("{row[0]} is a well")
     expect whole(row[1]) == stages + 1
-    expect whole(row[2]) == steps[well] == planned[well]
-    expect whole(row[3]) < steps[well]
+    expect whole(row[2]) == steps[well] == start[well]
+    expect whole(row[3]) != steps[well]
     steps[well] = whole(row[3])
 
     ends_stage = at + 1 == rows.size or rows[at + 1][1] != row[1]
@@ -113,12 +127,39 @@ fn expect_cutback(platform: Platform, planned: [Size], lost: Compressor, section
     if not ends_stage { continue }
     stages += 1
     outcome = outcome_at(platform, steps)
-    expect whole(row[4]) == outcome.gas
+    expect whole(row[4]) == outcome.gas <= platform.gas_capacity()
     expect shows_to_a_tenth(row[5], outcome.oil.sum())
     expect shows_to_a_tenth(row[6], outcome.water.sum())
   }
 
-  expect steps.sum() * platform.valve_step_sm3d <= gas_left
   expect section.any(row => row[0] == "Make") == (rows.size > stages)
-  rows.size
+  (steps, rows.size)
+}
+
+// Rules 7 to 9, given the plan's printed oil and steps.
+fn expect_way_to(platform: Platform, oil: Str, planned: [Size], today: Section, way: Section) {
+  now = platform.wells.filter_map(well => well.steps_now)
+  expect today[2..2 + now.size].map(row => whole(row[1])) == now
+  (steps, turns) = if way[0].has("nothing.") { (copy now, 0) } else { follow(platform, now, way) }
+  expect steps == planned and turns <= (platform.max_turns else turns)
+  for index, well in platform.wells { expect not well.hold or planned[index] == now[index] }
+
+  keeps_rules = not today.any(line => line[0] == "Breaks")
+  expect keeps_rules or turns > 0
+  line = today.first_where(each => each[0] == "Oil") else {
+    expect today.any(row => row.has("-")) and today[today.size - 1].has("stable")
+    return
+  }
+
+  change = line[line.size - 1]
+  expect tenths(change) == tenths(oil) - tenths(line[1])
+  if keeps_rules {
+    expect change.starts_with("+")
+      and now.sum() * platform.valve_step_sm3d <= platform.gas_capacity()
+    expect shows_to_a_tenth(line[1], outcome_at(platform, now).oil.sum())
+  }
+}
+
+fn tenths(word: Str) -> Int {
+  word.replace(",", "").replace(".", "").to_int() else panic("{word} is a number")
 }
