@@ -342,7 +342,12 @@ fn climb(
     var moved = Set<Size>()
     turns = limits.leeway.max_turns - limits.leeway.turns(best.steps())
     room = Room { ..room_left(network.platform, limits.gas, best), turns }
-    var proposals = rearrangements(menus, room, rearrangements_tried) + small_changes(menus, room)
+    (large, small) = parallel.both_complete(
+      () => rearrangements(menus, room, rearrangements_tried),
+      () => small_changes(menus, room),
+    )
+
+    var proposals = large + small
     proposals.sort_by(proposal => -proposal.oil)
     while parallel.find_where(
       proposals,
