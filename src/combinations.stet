@@ -19,6 +19,7 @@ pub data Count { staying: Int, turning: Int = 0 }
 // How many combinations the leeway allows, if each well may be shut or have any step above its
 // minimum, up to its `highest`.
 pub spec fn combination_count(platform: Platform, highest: [Size], leeway: Leeway) -> Int {
+  if highest.size != platform.wells.size { return 0 }
   ways(counts_of(platform, highest, leeway), leeway.max_turns)
 }
 
@@ -81,6 +82,8 @@ pub fn every_outcome(network: Network, gas: Int, highest: [Size], leeway: Leeway
 }
 
 fn curves_within(network: Network, gas: Int, highest: [Size], leeway: Leeway) -> Curves {
+  proved require highest.size == network.platform.wells.size
+
   platform = network.platform
   var curves = Curves(), settings = List<Setting>()
   for well, own in every_choice(platform, highest, leeway) else [] {
@@ -103,6 +106,21 @@ fn choices_of(platform: Platform, well: Well, top: Int) -> List<Size> {
 }
 
 fn counts_of(platform: Platform, highest: [Size], leeway: Leeway) -> List<Count> {
+  proved require highest.size == platform.wells.size
+
+  // The count in the promise rests on these, so they're given again in README.md's terms.
+  claim result.size == highest.size and every index, well in platform.wells {
+    count = result[index]
+    all = 1 + max(highest[index] - well.min_injection_sm3d / platform.valve_step_sm3d, 0)
+    if leeway.valves.get(index) is some(valve) {
+      count.staying
+          == (if is_choice(platform, well, highest[index], valve.steps_now) { 1 } else { 0 })
+        and count.turning == if valve.is_held { 0 } else { all - count.staying }
+    } else {
+      count.staying == all and count.turning == 0
+    }
+  }
+
   List.filled_by(highest.size, well => {
     lowest = lowest_steps(platform, platform.wells[well])
     all = 1 + max(highest[well] - lowest + 1, 0)
@@ -140,14 +158,30 @@ pub fn every_choice(platform: Platform, highest: [Size], leeway: Leeway = unboun
 
 // Whether wells with these numbers of choices make at most `most` combinations.
 pub fn make_at_most(counts: [Count], max_turns: Size, most: Size) -> Bool {
-  claim if counts.all(count => count.staying >= 0 and count.turning >= 0) {
-    result == (ways(counts, max_turns) <= most)
-  }
+  claim if are_counts(counts) { result == (ways(counts, max_turns) <= most) }
 
   // The ways so far with at most each number of turns, counted only until they're too many.
   too_many = most + 1
   var so_far = List.filled(max_turns + 1, 1)
-  for count in counts {
+  for at, count in counts {
+    invariant so_far.size == max_turns + 1
+    invariant if are_counts(counts) {
+      every turns, own in so_far { 0 <= own == min(ways(counts[..at], turns), too_many) }
+    }
+
+    prove every turns in 0..max_turns + 1 {
+      if are_counts(counts) {
+        min(ways(counts[..at + 1], turns), too_many) == min(
+          so_far[turns] * min(count.staying, too_many)
+            + (if turns == 0 { 0 } else { so_far[turns - 1] * min(count.turning, too_many) }),
+          too_many,
+        )
+      }
+    } by {
+      capped_product(ways(counts[..at], turns), count.staying, too_many)
+      capped_product(ways(counts[..at], turns - 1), count.turning, too_many)
+    }
+
     so_far = List.filled_by(max_turns + 1, turns => {
       staying = so_far[turns] * min(count.staying, too_many)
       turning = if turns == 0 { 0 } else { so_far[turns - 1] * min(count.turning, too_many) }
@@ -156,6 +190,16 @@ pub fn make_at_most(counts: [Count], max_turns: Size, most: Size) -> Bool {
   }
 
   so_far[max_turns] <= most
+}
+
+spec fn are_counts(counts: [Count]) -> Bool {
+  counts.all(count => count.staying >= 0 and count.turning >= 0)
+}
+
+proof fn capped_product(a: Int, b: Int, cap: Int) {
+  claim if a >= 0 and b >= 0 and cap >= 1 {
+    0 <= min(min(a, cap) * min(b, cap), cap) == min(a * b, cap)
+  }
 }
 
 // Every way to make one choice for each well, with no more turns than the leeway has.
@@ -171,14 +215,49 @@ pub fn combinations(choices: Choices, leeway: Leeway = unbound) -> List<List<Siz
 
   var made: List<List<Size>> = [[]]
   for well, own in choices {
+    invariant every steps: List<Size> {
+      if is_chosen(choices, steps) and leeway.allows(steps) { made.has(steps[..well]) }
+    }
+
     room = leeway.max_turns - must_turn[well + 1..].count(must => must)
-    made = made.flat_map(start => {
+    longer = made.flat_map(start => {
       left = room - leeway.turns(start)
       own
         .filter(steps => left >= if leeway.is_turn(well, steps) { 1 } else { 0 })
         .map(steps => start + [steps])
     })
+
+    prove every steps: List<Size> {
+      if is_chosen(choices, steps) and leeway.allows(steps) { longer.has(steps[..well + 1]) }
+    } by {
+      prove if is_chosen(choices, steps) {
+        every at, must in must_turn {
+          if must { leeway.is_turn(at, steps[at]) }
+        }
+      }
+
+      turns_add_up(leeway, must_turn, steps, well + 1)
+      prove if is_chosen(choices, steps) {
+        steps[..well + 1] == steps[..well] + [steps[well]]
+          and leeway.turns(steps[..well + 1])
+            == leeway.turns(steps[..well]) + if leeway.is_turn(well, steps[well]) { 1 } else { 0 }
+      }
+    }
+
+    made = longer
   }
 
   made
+}
+
+proof fn turns_add_up(leeway: Leeway, must_turn: [Bool], steps: [Size], size: Int) {
+  claim if 0 <= size <= steps.size == must_turn.size and every at, must in must_turn {
+    if must { leeway.is_turn(at, steps[at]) }
+  } {
+    leeway.turns(steps[..size]) + must_turn[size..].count(must => must) <= leeway.turns(steps)
+  }
+
+  decreases steps.size - size
+
+  if 0 <= size < steps.size { turns_add_up(leeway, must_turn, steps, size + 1) }
 }

@@ -78,6 +78,12 @@ pub data Platform is Json {
 pub data Invalid { message: Text }
 
 pub fn parse(source: [u8]) -> Platform {
+  claim if succeeds
+      and (result.max_turns is not none
+        or result.wells.any(well => well.hold or well.steps_now is not none)) {
+    result.wells.all(well => well.steps_now is not none)
+  }
+
   platform = json.decode_strict<Platform>(source, accepts_non_finite: false) catch e {
     fail Invalid { message: "{e}" }
   }

@@ -8,6 +8,16 @@ const patience_for_a_start = 30_000
 // Returns none if it finds no plan within the limits.
 fn best_from(network: Network, limits: Limits, today: Plan) -> Plan? {
   proved require limits.gas >= 0, limits.highest.size == network.platform.wells.size
+  claim if result is some(best) {
+    is_within(network, limits, best)
+      and is_unbeaten(network, limits.gas, limits.highest, limits.leeway, best)
+  } else {
+    has_no_plan(network, limits.gas, limits.highest, limits.leeway)
+  }
+
+  claim if is_within(network, limits, today) {
+    result is some(best) and is_as_good(network.platform, limits.leeway, best, today)
+  }
 
   plans = every_outcome(network, limits.gas, limits.highest, limits.leeway)
     else [climbs_from(network, limits, today) else copy today]
@@ -95,4 +105,26 @@ fn without_turn(network: Network, today: [Size], take steps: List<Size>, well: S
 
   steps[well] = today[well]
   steps
+}
+
+// Rule 9 follows from these two: today's settings are among the candidates if they keep the rules,
+// and no others take as few turns.
+proof fn today_is_within(network: Network, limits: Limits, today: Plan) {
+  require today.points.size == limits.highest.size == network.platform.wells.size
+  require every index, well in network.platform.wells {
+    most = min(well.max_injection_sm3d else limits.gas, limits.gas)
+    most < (limits.highest[index] + 1) * network.platform.valve_step_sm3d
+  }
+
+  claim if obeys_rules(network, limits.gas, today) {
+    every well, point in today.points { point.steps <= limits.highest[well] }
+  }
+
+  prove every point in today.points { point.steps <= today.points.sum(each => each.steps) }
+}
+
+proof fn only_today_has_no_turns(platform: Platform, steps: [Size]) {
+  require steps.size == platform.wells.size
+  claim (valves_turned(platform, steps) == 0)
+    == every index, well in platform.wells { well.steps_now == steps[index] }
 }

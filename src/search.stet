@@ -6,7 +6,7 @@ import parallel
 import ./combinations { combination_count, every_choice, every_outcome, outcome }
 import ./company { openings_in_company }
 import ./knapsack { rearrangements }
-import ./leeway { Leeway, leeway_of, unbound }
+import ./leeway { Leeway, keeps_to_today, leeway_of, unbound, valves_turned }
 import ./network { Network, System }
 import ./plan { Plan, all_shut, exact_oil, is_allowed, obeys_rules, shut }
 import ./platform { Platform }
@@ -45,13 +45,34 @@ pub spec fn is_unbeaten(
 
   combination_count(network.platform, highest, leeway) > 5000 or every steps: List<Size> {
     if outcome(network, gas, highest, leeway, steps) is some(rival)
-        and obeys_rules(network, gas, rival)
-        and rival.points.size == highest.size
-        and (every well, point in rival.points { point.steps <= highest[well] })
-        and leeway.allows(rival.steps()) {
+        and is_eligible(network, gas, highest, leeway, rival) {
       is_as_good(network.platform, leeway, plan, rival)
     }
   }
+}
+
+// With few enough combinations, none leads to an allowed plan.
+spec fn has_no_plan(network: Network, gas: Int, highest: [Size], leeway: Leeway) -> Bool {
+  opaque
+
+  combination_count(network.platform, highest, leeway) > 5000 or every steps: List<Size> {
+    if outcome(network, gas, highest, leeway, steps) is some(plan) {
+      not is_eligible(network, gas, highest, leeway, plan)
+    }
+  }
+}
+
+spec fn is_eligible(
+  network: Network,
+  gas: Int,
+  highest: [Size],
+  leeway: Leeway,
+  plan: Plan,
+) -> Bool {
+  obeys_rules(network, gas, plan)
+    and plan.points.size == highest.size
+    and (every well, point in plan.points { point.steps <= highest[well] })
+    and leeway.allows(plan.steps())
 }
 
 spec fn is_as_good(platform: Platform, leeway: Leeway, plan: Plan, rival: Plan) -> Bool {
@@ -74,6 +95,22 @@ pub fn best_plan(network: Network) -> Plan {
   claim if succeeds { obeys_rules(network, gas, result) }
   claim if succeeds { is_unbeaten(network, gas, highest, leeway, result) }
 
+  // Rule 8
+  claim if succeeds and todays_plan(network) is not none {
+    keeps_to_today(network.platform, result.steps())
+  }
+
+  // Rule 9
+  claim if todays_plan(network) is some(today) and obeys_rules(network, gas, today) {
+    succeeds
+      and (exact_oil(network.platform, result) > exact_oil(network.platform, today)
+        or result.steps() == today.steps())
+  }
+
+  claim if fails {
+    todays_plan(network) is not none and has_no_plan(network, gas, highest, leeway)
+  }
+
   // A cutback with nothing to cut ends at the plan itself, and may be within the limit when the
   // plan isn't.
   claim if succeeds
@@ -90,17 +127,23 @@ pub fn best_plan(network: Network) -> Plan {
   }
 
   found = if todays_plan(network) is some(today) {
+    proof today_is_within(network, limits, today)
+    proof only_today_has_no_turns(platform, today.steps())
+    prove limits.leeway.turns(today.steps()) == 0 and limits.leeway.allows(today.steps())
     best_from(network, limits, today) else fail NoPlan { platform }
   } else {
     best_within(network, limits)
   }
 
-  if every_choice(platform, limits.highest, limits.leeway) is none
+  best = if every_choice(platform, limits.highest, limits.leeway) is none
       and can_spare_a_compressor(platform, found) {
     unbeaten_from_below(network, limits, found)
   } else {
     found
   }
+
+  proof only_today_has_no_turns(platform, best.steps())
+  best
 }
 
 fn can_spare_a_compressor(platform: Platform, plan: Plan) -> Bool {
@@ -112,6 +155,7 @@ fn can_spare_a_compressor(platform: Platform, plan: Plan) -> Bool {
 fn unbeaten_from_below(network: Network, limits: Limits, take found: Plan) -> Plan {
   proved require is_within(network, limits, found)
   claim is_within(network, limits, result)
+  claim is_as_good(network.platform, limits.leeway, result, found)
   claim is_unbeaten(network, limits.gas, result.steps(), limits.leeway, result)
 
   var surveyor = Surveyor(limits.highest, limits.leeway), best = found
@@ -135,10 +179,7 @@ pub fn best_reduction(network: Network, plan: Plan, gas: Int) -> Plan {
 }
 
 spec fn is_within(network: Network, limits: Limits, plan: Plan) -> Bool {
-  obeys_rules(network, limits.gas, plan)
-    and plan.points.size == limits.highest.size
-    and limits.leeway.allows(plan.steps())
-    and every index, point in plan.points { point.steps <= limits.highest[index] }
+  is_eligible(network, limits.gas, limits.highest, limits.leeway, plan)
 }
 
 fn fits(network: Network, limits: Limits, plan: Plan) -> Bool {
@@ -219,6 +260,7 @@ data Pin { well: Size, is_open: Bool, is_fixed: Bool = false }
 // that.
 fn explore(network: Network, limits: Limits, edit surveyor: Surveyor) -> Plan {
   proved require limits.gas >= 0, limits.highest.size == network.platform.wells.size
+  proved require limits.leeway == unbound
   claim is_within(network, limits, result)
 
   start = all_shut(network)
@@ -296,7 +338,7 @@ fn without_system(take plan: Plan, system: System) -> Plan {
 // Climbs again from the best rough plan for each system of several wells: once with what the other
 // systems leave it, and once with the first call on the gas and the water handling.
 fn regroup(network: Network, limits: Limits, edit surveyor: Surveyor, take found: Plan) -> Plan {
-  proved require limits.gas >= 0, is_within(network, limits, found)
+  proved require limits.gas >= 0, limits.leeway == unbound, is_within(network, limits, found)
   claim is_within(network, limits, result)
 
   systems = network.systems.filter(system => system.members.size > 1)
@@ -332,6 +374,8 @@ fn climb(
 
   var best = start
   loop {
+    invariant is_as_good(network.platform, limits.leeway, best, old start)
+
     var menus = surveyor.survey(network, best)
     if pin is some(held) {
       menus[held.well].retain(
@@ -353,6 +397,8 @@ fn climb(
       proposals,
       each => attempt(network, limits, surveyor, best, pin, each) is not none,
     ) is some(at) {
+      invariant is_as_good(network.platform, limits.leeway, best, old start)
+
       best =
         attempt(network, limits, surveyor, best, pin, proposals[at]) else panic("it just worked")
 
@@ -376,7 +422,10 @@ fn attempt(
   pin: Pin?,
   proposal: Proposal,
 ) -> Plan? {
-  claim if result is some(next) { is_within(network, limits, next) }
+  claim if result is some(next) {
+    is_within(network, limits, next)
+      and exact_oil(network.platform, next) > exact_oil(network.platform, plan)
+  }
 
   next = try surveyor.turned(network, plan, proposal.moves.map(move => move.setting))
   if pin is some(held) and (next.points[held.well].steps > 0) != held.is_open { return none }

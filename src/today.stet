@@ -6,9 +6,19 @@ import ./plan { Plan, Point, is_in_range, is_steady, obeys_rules, units_per_sm3 
 // Returns none if the file doesn't give today's settings. In a system that has no stable flow, the
 // wells keep their steps and have no liters.
 pub fn todays_plan(network: Network) -> Plan? {
+  claim (result is none)
+    == (network.platform.wells.is_empty()
+      or network.platform.wells.any(well => well.steps_now is none))
+  claim if result is some(today) {
+    today.points.size == network.platform.wells.size
+      and every index, well in network.platform.wells {
+        well.steps_now == today.points[index].steps
+      }
+  }
+
   wells = network.platform.wells
-  steps = wells.filter_map(well => well.steps_now)
-  if steps.is_empty() { return none }
+  if wells.is_empty() or wells.any(well => well.steps_now is none) { return none }
+  steps = wells.map(well => well.steps_now else panic("every well has it"))
 
   var curves = Curves(), liters = List.filled(steps.size, Size(0))
   curves.prepare(network, List.filled_by(steps.size, well => Setting { well, steps: steps[well] }))
