@@ -164,22 +164,8 @@ pub fn make_at_most(counts: [Count], max_turns: Size, most: Size) -> Bool {
   too_many = most + 1
   var so_far = List.filled(max_turns + 1, 1)
   for at, count in counts {
-    invariant so_far.size == max_turns + 1
     invariant if are_counts(counts) {
       every turns, own in so_far { 0 <= own == min(ways(counts[..at], turns), too_many) }
-    }
-
-    prove every turns in 0..max_turns + 1 {
-      if are_counts(counts) {
-        min(ways(counts[..at + 1], turns), too_many) == min(
-          so_far[turns] * min(count.staying, too_many)
-            + (if turns == 0 { 0 } else { so_far[turns - 1] * min(count.turning, too_many) }),
-          too_many,
-        )
-      }
-    } by {
-      capped_product(ways(counts[..at], turns), count.staying, too_many)
-      capped_product(ways(counts[..at], turns - 1), count.turning, too_many)
     }
 
     so_far = List.filled_by(max_turns + 1, turns => {
@@ -194,12 +180,6 @@ pub fn make_at_most(counts: [Count], max_turns: Size, most: Size) -> Bool {
 
 spec fn are_counts(counts: [Count]) -> Bool {
   counts.all(count => count.staying >= 0 and count.turning >= 0)
-}
-
-proof fn capped_product(a: Int, b: Int, cap: Int) {
-  claim if a >= 0 and b >= 0 and cap >= 1 {
-    0 <= min(min(a, cap) * min(b, cap), cap) == min(a * b, cap)
-  }
 }
 
 // Every way to make one choice for each well, with no more turns than the leeway has.

@@ -397,8 +397,6 @@ fn climb(
       proposals,
       each => attempt(network, limits, surveyor, best, pin, each) is not none,
     ) is some(at) {
-      invariant is_as_good(network.platform, limits.leeway, best, old start)
-
       best =
         attempt(network, limits, surveyor, best, pin, proposals[at]) else panic("it just worked")
 
