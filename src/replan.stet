@@ -37,7 +37,7 @@ fn climbs_from(network: Network, limits: Limits, today: Plan) -> Plan? {
   // Weak wells can drag each other down, so that shutting any but the last looks like no help.
   found = best_fit(network, limits, ends)
     else climb_near(network, limits, edit surveyor, all_shut(network))
-  retry_turns(network, limits, edit surveyor, today, try found)
+  retry_valves(network, limits, edit surveyor, today, try found)
 }
 
 // Climbs from this plan, or if it doesn't fit, from one near it that does.
@@ -63,9 +63,9 @@ fn fit_near(
 }
 
 // A climb adds up the effects of its moves, so it can miss a better use for a turn that it has
-// spent. Nor does it take back a turn that gained nothing. This takes back each one, and climbs
-// again.
-fn retry_turns(
+// spent, or keep open a well that crowds out a better one. Nor does it take back a turn that gained
+// nothing. This puts each valve back to today's setting, then shuts it, and climbs again from each.
+fn retry_valves(
   network: Network,
   limits: Limits,
   edit surveyor: Surveyor,
@@ -79,31 +79,38 @@ fn retry_turns(
   while tries < last_gain + wells and surveyor.moves_listed < effort_limit {
     well = tries % wells
     tries += 1
-    if best.points[well].steps == today.points[well].steps { continue }
-    wanted = without_turn(network, today.steps(), best.steps(), well)
-    start = fit_near(network, limits, edit surveyor, wanted, patience: 1) else continue
-    pin = Pin { well, is_open: start.points[well].steps > 0, is_fixed: true }
-    adjusted = climb(network, limits, edit surveyor, start, pin)
-    next = climb(network, limits, edit surveyor, adjusted, none)
-    if beats(network.platform, limits.leeway, next, best) { (best, last_gain) = (next, tries) }
+    if limits.leeway.is_held(well) { continue }
+    for steps in Set.of([today.points[well].steps, 0]) {
+      if best.points[well].steps == steps { continue }
+      wanted = turned_to(network, today.steps(), best.steps(), Setting { well, steps })
+      start = fit_near(network, limits, edit surveyor, wanted, patience: 1) else continue
+      pin = Pin { well, is_open: start.points[well].steps > 0, is_fixed: true }
+      adjusted = climb(network, limits, edit surveyor, start, pin)
+      next = climb(network, limits, edit surveyor, adjusted, none)
+      if beats(network.platform, limits.leeway, next, best) { (best, last_gain) = (next, tries) }
+    }
   }
 
   best
 }
 
-// If a like well has been turned to this one's setting for today, the two swap, which may cost no
-// oil.
-fn without_turn(network: Network, today: [Size], take steps: List<Size>, well: Size) -> List<Size> {
+// If a like well has been turned to the same steps, the two swap, which may cost no oil.
+fn turned_to(
+  network: Network,
+  today: [Size],
+  take steps: List<Size>,
+  setting: Setting,
+) -> List<Size> {
   for other, model in network.models {
-    if steps[other] == today[well]
+    if steps[other] == setting.steps
         and steps[other] != today[other]
-        and model == network.models[well] {
-      steps[other] = steps[well]
+        and model == network.models[setting.well] {
+      steps[other] = steps[setting.well]
       break
     }
   }
 
-  steps[well] = today[well]
+  steps[setting.well] = setting.steps
   steps
 }
 

@@ -1,4 +1,4 @@
-import ./balance { Curves, Setting, all_flowing }
+import ./balance { Curves, all_flowing }
 import ./cutback { cutbacks }
 import ./platform { Compressor, Well }
 import ./samples { case_file, drawn_with_today, example_json, platform_of, set_today, tired_well }
@@ -165,4 +165,9 @@ test "with too many combinations, like wells aren't turned just to swap their se
   }
 
   expect planned(like) == steps.map(own => max(own, 50))
+}
+
+test "an open well gives way to a better one, where a held neighbor can't stand both" {
+  // Trying every combination gives the same.
+  expect planned(platform.parse(case_file("crowded_out.json"))) == [12, 0, 4, 0]
 }

@@ -3,6 +3,7 @@
 part replan
 
 import parallel
+import ./balance { Setting }
 import ./combinations { combination_count, every_choice, every_outcome, outcome }
 import ./company { openings_in_company }
 import ./knapsack { rearrangements }

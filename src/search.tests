@@ -1,4 +1,4 @@
-import ./balance { Curves, Setting, balance }
+import ./balance { Curves, balance }
 import ./curve { Curve, trace_curve }
 import ./cutback { cutbacks }
 import ./plain { field_of, rates_of }
