@@ -27,18 +27,83 @@ Part of what that prints (all of it is in examples/platform.out):
     ...
 
 Give `-` for the file to read standard input. It exits with 1 for a mistake in the file, 2 for a
-wrong command or a file that can't be read, and 3 if the output couldn't be written. On four cores,
-20 wells take a few seconds, and 100 about half a minute, or a minute and a half if they all share one
-riser.
+wrong command or a file that can't be read, 3 if the output couldn't be written, and 4 if there's no
+plan. On four cores, 20 wells take a few seconds, and 100 about half a minute, or a minute and a half
+if they all share one riser.
+
+## Starting from today's settings
+Give every well its `steps_now`, and the report also shows what today's settings give, and a safe
+way from them to the plan. A well with `"hold": true` stays where it is, and `max_turns` is the most
+valves that the plan may set differently. examples/replan.json is the platform above, with these
+added:
+
+    "max_turns": 3,
+    "wells": [
+      {"name": "A-1", ..., "steps_now": 24},
+      {"name": "A-2", ..., "steps_now": 0},
+      {"name": "N-2", ..., "steps_now": 14, "hold": true},
+
+Two sections then come before the cutbacks (the whole report is in examples/replan.out):
+
+    Today's settings
+    Well  Steps      Gas    Oil  Water  Wellhead  Bottom
+    A-1      24  120,000  319.1  520.6      14.0   145.0
+    A-2    shut
+    ...
+    Oil       1,337.4 Sm3/d, which the plan changes by +11.9
+    Water     2,210.3 of 2,400 Sm3/d
+    Lift gas  450,000 of 450,000 Sm3/d
+
+    To reach the plan, turn the valves in this order:
+    Well  Order  From  To  Total gas  Total oil  Total water
+    A-1       1    24  22    440,000    1,331.5      2,200.7
+    S-1       2    22  19    425,000    1,323.3      2,180.6
+    S-2       3     8  13    450,000    1,349.3      2,199.2
+
+**The plan** has the most oil that the holds and `max_turns` allow, and a tie goes to the fewest
+turns. So if today's settings keep the rules, the plan either has more oil or turns nothing. A shut
+well's reason may be "it is held shut", or "no turns are left" if one more turn would open it.
+Cutbacks start from the plan, and may turn any valves, held or not. If no allowed plan is found,
+nothing is printed, and it exits with 4:
+
+    liftgas: no plan was found within these limits: 260,000 Sm3/d of gas; 400 Sm3/d of water; "N-2" held at 5 steps
+
+**Today's settings** may break the rules. A last line then lists which, of gas, injection range,
+stable flow and water. Wells whose pipelines join before the separator form a group, and a well with
+no pipeline is its own. If a group has no stable flow, its open wells show `-`, the Oil and Water
+lines are left out, and water isn't judged.
+
+**The turns** take each valve that differs straight to its planned setting, and every stage keeps the
+rules. Of the valves that can be turned alone, the next is the one that leaves the most oil, or in a
+tie the first in the file. If none can, turns are gathered into one stage until it keeps the rules:
+first those that go down, then those that go up, each in the file's order. On another platform:
+
+    Today's settings
+    Well  Steps      Gas    Oil  Water  Wellhead  Bottom
+    A-1       7  140,000  328.0  535.2      14.0   143.3
+    N-1       2   40,000      -      -         -       -
+    S-2    shut
+    S-3       2   40,000      -      -         -       -
+    Lift gas  220,000 of 240,000 Sm3/d
+    Breaks    injection range, stable flow
+
+    To reach the plan, turn the valves in this order:
+    Well  Order  From    To  Total gas  Total oil  Total water
+    A-1       1     7     6
+    S-3       1     2  shut    160,000      622.2        891.1
+    S-2       2  shut     4    240,000      873.9      1,127.2
+    Make turns with the same number together.
 
 ## When the plan is the best
 Count each well's choices: shut, and each step that's above its minimum and within both its maximum
 and the compressors' total. Multiply the wells' counts. **Where that is 5,000 or less, no allowed
 plan has more oil than the printed one,** since every combination is tried. That can take a few
-seconds.
+seconds. With holds or `max_turns`, count only the combinations that respect them. With one turn,
+that's about the sum of the wells' counts.
 
 The same goes for where each cutback ends. There, count only the steps that are no higher than the
-plan's, so a cutback may be within the limit when its plan isn't.
+plan's, so a cutback may be within the limit when its plan isn't. But one with nothing to cut stays
+empty, even if turning down a held valve, or more valves than `max_turns`, would add oil.
 
 Above the limit the search does its best, and can fall short. It does worse where wells depend on
 each other's gas to lighten a tall riser. These trials were on random platforms, with valves made
@@ -56,6 +121,11 @@ Two of those four were wholly shut, where 2.8 and 4.4 Sm3/d could be had, and th
 Platforms with more wells may do worse, above all with seven or more on one riser. If wells that you
 expect to flow are shut, try a `valve_step_sm3d` that's a multiple of yours and within the limit.
 
+From today's settings, the search above the limit can also say "no plan" where there is one, or miss
+a tie with fewer turns. It did neither on 600 random platforms of 4 to 8 wells, with holds or turn
+limits on most, and 5,000 to 60,000 combinations. Of the 482 that had a plan, 4 were over 0.5% short,
+and the worst 2.7%. The search was mended after one of those trials, so others may do worse.
+
 ## The file
 It's JSON, and examples/platform.json is one to start from. Pressures are absolute. Fields that end
 in `_sm3d` are whole numbers of standard cubic meters a day. A field with a default may be left out.
@@ -66,6 +136,7 @@ in `_sm3d` are whole numbers of standard cubic meters a day. A field with a defa
 | `lift_gas_bar` | the pressure that the compressors deliver to the wells | |
 | `valve_step_sm3d` | the gas in one step of a valve | |
 | `water_limit_sm3d` | the most water that the platform can handle | |
+| `max_turns` | the most valves that the plan may set differently from today, 0 or more | no limit |
 | `compressors` | a list, each with a `name` and a `capacity_sm3d` | |
 | `fluid` | `oil_kg_m3`, `water_kg_m3`, `gas_gravity`, `liquid_viscosity_cp` | 850, 1030, 0.7, 1.5 |
 | **`pipelines`** | a list, each with these: | none |
@@ -85,6 +156,8 @@ in `_sm3d` are whole numbers of standard cubic meters a day. A field with a defa
 | `min_injection_sm3d` | an open well gets more than this | |
 | `max_injection_sm3d` | and no more than this | no limit |
 | `pipeline` | the pipeline whose inlet it feeds | the separator |
+| `steps_now` | its valve today, with 0 for shut. Every well needs it if any has it, or with `hold` or `max_turns` | not given |
+| `hold` | `true` to keep it at `steps_now` in the plan | `false` |
 
 ## The model
 It's a steady-state model: Vogel's inflow below the bubble point, Standing's and Papay's fluid
@@ -102,7 +175,7 @@ The water limit has no margin built in, and a plan may come right up to it.
 ## What's proved, and what's only tested
 The search puts each plan that it considers through a check, and drops any that fails. So the rules
 for a plan are checked on every run. It's proved that the check is just those rules, and that the
-plan and every stage of a cutback have passed it:
+plan, every stage on the way to it and every stage of a cutback have passed it:
 - Gas is in whole valve steps, and the total is within the sum of the compressors' capacities.
 - Each well is either shut, with no gas and no flow, or flows with more gas than its minimum and no
   more than its maximum.
@@ -115,12 +188,21 @@ plan and every stage of a cutback have passed it:
 These are proved too:
 - With 5,000 combinations or fewer, each one that's within the gas goes to the solver, and none of
   the allowed plans that come back has more oil than the printed one. The same goes for the end of
-  each cutback that has something to cut.
+  each cutback that has something to cut. For the plan, that counts the combinations that respect
+  the holds and `max_turns`. None that has as much oil takes fewer turns, and there's "no plan" only
+  if none that comes back is allowed. A file without today's settings always gets a plan.
+- On a platform of any size, the plan moves no held valve, and no more valves than `max_turns`. If
+  today's settings keep the rules at the rates that the solver gives them, there's a plan, and it has
+  more oil or is today's settings.
+- The stages on the way start from `steps_now` and end at the plan, and there are none only if it
+  turns nothing. Each stage turns a valve, and no valve is turned twice.
+- The list of rules that today's settings break is empty just when, at those rates, they keep them all.
 - There's a cutback for each compressor, which ends within what the others can give. It's empty just
   when they're enough. Each stage turns a valve down and opens none, no valve is turned twice, and
   only the last stage turns several.
-- A cutback's table has a row for each turn of a valve and no other, stage by stage, with the right
-  well, order, and steps from and to. The table of valve settings has each well's steps and gas.
+- The table for a cutback, or for the way to the plan, has a row for each turn of a valve and no
+  other, stage by stage, with the right well, order, and steps from and to. The tables of the plan's
+  and today's settings have each well's steps and gas.
 - Each well, and each pipeline on its way to the separator, is joined just once to the pipeline that
   it names.
 
@@ -134,17 +216,20 @@ are only tested:
   5% above and below. It's a test of slopes, so it says nothing of a large upset, or of the moments
   while a valve is being turned.
 - That the promise of the most oil also holds for a cutback with nothing to cut.
+- Which turn goes next on the way to the plan, which turns go together, and which rules today's
+  settings are said to break.
 - That the cheapest safe cut goes first, and that cuts go together only if none is safe alone.
 - Reading the file, laying the rows out as text, the report's other figures, and why a well is shut.
-  A test reads the printed settings and cutbacks back on drawn platforms, follows them as an operator
-  would, and checks the rules again at every stage.
+  A test reads the printed settings, turns and cutbacks back on drawn platforms, follows them as an
+  operator would, and checks the rules again at every stage.
 
 The proofs hold the model only to within that 0.05 bar, which on a flat curve is a lot of water.
 That the wells settle within 0.1 Sm3/d of the planned water is only tested, on small platforms. So
 leave a margin in the water limit.
 
-**That the solver finds a combination's flowing point, wherever it has one, is only tested,** against
-a scan of the pressure in one riser. The promise of the most oil rests on that: a solver that found
-none would meet all that's proved. It gives one point for each combination, at the faster of a well's
-stable rates, and in whole liters a day (NOTES.md has both rules). Above 5,000 combinations, nothing
-is proved about the oil, and the tests compare the search with trying everything on small platforms.
+**That the solver finds a combination's flowing point, wherever it has one, is only tested,**
+against a scan of the pressure in one riser. The promise of the most oil rests on that: a solver
+that found none would meet all that's proved. It gives one point for each combination, at the faster
+of a well's stable rates, and in whole liters a day (NOTES.md has both rules). Above 5,000
+combinations, nothing is proved about the oil but that it's no less than allowed settings give
+today, and the tests compare the search with trying everything on small platforms.

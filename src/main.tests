@@ -11,6 +11,8 @@ import ./samples {
 
 const example: Str = embed "../examples/platform.json"
 const example_report: Str = embed "../examples/platform.out"
+const replan_example: Str = embed "../examples/replan.json"
+const replan_report: Str = embed "../examples/replan.out"
 
 fn with_tool(scene: fn()) {
   scenarios.run(main, autostart: false, files: [("platform.json", example)], scene)
@@ -22,6 +24,11 @@ test "plans the example, from a file or from standard input" with scenarios {
     expect run_command("platform.json") == expected
     expect run_command("-", input: example) == expected
   })
+}
+
+test "replans the example from today's settings" {
+  expect answer(replan_example) == replan_report
+  expect expect_true_to(platform.parse(replan_example), replan_report) == 10
 }
 
 test "a mistake in the file exits with 1, and a wrong command with 2" with scenarios {

@@ -55,3 +55,36 @@ tr -d , < report | awk '
     need(left["K2"] == 1502000 && gas - freed["K2"] <= 1502000, "too little is cut for K2")
     exit failed
   }' || { cat report; exit 1; }
+
+# Replans it from settings that take too much gas and make too much water, with some valves held,
+# and follows the printed turns.
+awk '
+  /"separator_bar"/ { $0 = $0 " \"max_turns\": 30," }
+  /"name": "W/ { $0 = $0 " \"steps_now\": " 6 + n * 7 % 15 "," (n % 10 ? "" : " \"hold\": true,"); n++ }
+  { print }' platform.json > today.json
+
+"$PROGRAM" today.json > report
+
+tr -d , < report | awk '
+  function need(holds, what) { if (!holds) { print "line " NR ": " what; failed = 1 } }
+  /^$/ { section = "" }
+  /^Valve settings/ { section = "plan" }
+  /^Today/ { section = "today" }
+  /^To reach/ { section = "turns" }
+  /^Breaks/ { breaks = $0 }
+  !/^W[0-9]/ { next }
+  section == "plan" { planned[$1] = $2 + 0 }
+  section == "today" { steps[$1] = $2 + 0; gas += $3 }
+  section == "turns" {
+    need($1 !~ /0$/, "this valve is held")
+    need($3 + 0 == steps[$1] && $4 + 0 == planned[$1] && $3 != $4, "this is not a turn to the plan")
+    steps[$1] = $4 + 0; gas += ($4 - $3) * 5000; water = $7; turns++
+    need(NF == 4 || ($5 == gas && gas <= 2403000 && $7 <= 11000), "this stage breaks a limit")
+  }
+  END {
+    need(breaks ~ /gas.*water/, "today should break both limits")
+    need(turns > 0 && turns <= 30, "there are too many turns, or none")
+    need(water > 10900, "the plan leaves its water handling unused")
+    for (well in planned) need(steps[well] == planned[well], well " does not reach the plan")
+    exit failed
+  }' || { cat report; exit 1; }
