@@ -8,13 +8,14 @@ import ./plan { Plan, obeys_rules, units_per_sm3 }
 import ./platform { Compressor, Platform, Well }
 import ./reasons { why_shut }
 import ./route { Route, leads_to }
-import ./today { broken_rules }
+import ./today { broken_rules, todays_plan }
 import ./turns { Turn, lists_the_turns, turns_each_once, turns_of }
 
 pub fn report(network: Network, plan: Plan, route: Route?, cutbacks: [Cutback]) -> Text {
   proved require obeys_rules(network, network.platform.gas_capacity(), plan)
   proved require covers_every_loss(network, plan, cutbacks)
   proved require if route is some(way) { leads_to(network, way, plan) }
+  proved require route?.today == todays_plan(network)
 
   var sections: List<Text> = [
     totals(network, plan),
