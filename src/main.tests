@@ -51,6 +51,20 @@ test "a well that lacks steps_now is named, if the others have it" with scenario
   })
 }
 
+test "min_gain_sm3d is refused without steps_now, or below 0" with scenarios {
+  with_tool(() => {
+    expect run_command("-", input: case_file("gain_without_steps.json")) == CommandResult {
+      exit_code: 1,
+      stderr: "liftgas: well \"A-1\" has no steps_now, which every well needs if min_gain_sm3d is used\n",
+    }
+
+    expect run_command("-", input: case_file("gain_below_zero.json")) == CommandResult {
+      exit_code: 1,
+      stderr: "liftgas: \"min_gain_sm3d\": must be 0 to 1000000000\n",
+    }
+  })
+}
+
 test "two wells that would print as the same are refused" with scenarios {
   with_tool(() => {
     result = run_command("-", input: example.replace(`"N-2"`, `"N-1 "`))

@@ -67,12 +67,16 @@ pub data Platform is Json {
   lift_gas_bar: Bar,
   valve_step_sm3d: StepSize,
   water_limit_sm3d: DailyRate,
-  max_turns: Size? = none,  // the most valves that the plan may set differently from today
+  max_turns: Size? = none,           // the most valves that the plan may set differently from today
+  min_gain_sm3d: DailyRate? = none,  // the least oil that's worth turning valves for
   fluid: Fluid = Fluid {},
   compressors: List<Compressor>,
   pipelines: List<Pipeline> = [],
   wells: List<Well>,
 }
+
+// An optional field takes a null, and this one mustn't, so it's also read as a plain number.
+data MinGain is Json { min_gain_sm3d: DailyRate = 0 }
 
 // A mistake in the file, in words for its author.
 pub data Invalid { message: Text }
@@ -80,6 +84,7 @@ pub data Invalid { message: Text }
 pub fn parse(source: [u8]) -> Platform {
   claim if succeeds
       and (result.max_turns is not none
+        or result.min_gain_sm3d is not none
         or result.wells.any(well => well.hold or well.steps_now is not none)) {
     result.wells.all(well => well.steps_now is not none)
   }
@@ -88,6 +93,7 @@ pub fn parse(source: [u8]) -> Platform {
     fail Invalid { message: "{e}" }
   }
 
+  _ = json.decode<MinGain>(source) catch e { fail Invalid { message: "{e}" } }
   refuse_repeats("compressors", platform.compressors.map(compressor => compressor.name))
   refuse_repeats("pipelines", platform.pipelines.map(pipeline => pipeline.name))
   refuse_repeats("wells", platform.wells.map(well => well.name))
@@ -98,6 +104,7 @@ pub fn parse(source: [u8]) -> Platform {
 // The field that calls for today's settings, if there is one.
 fn use_of_today(platform: Platform) -> Text? {
   if platform.max_turns is not none { return "max_turns" }
+  if platform.min_gain_sm3d is not none { return "min_gain_sm3d" }
   if platform.wells.any(well => well.hold) { return "hold" }
   if platform.wells.any(well => well.steps_now is not none) { return "steps_now" }
   none

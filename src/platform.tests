@@ -54,6 +54,8 @@ test "today's settings are given for every well, or for none" {
     == `well "A-1" has no steps_now, which every well needs if hold is used`
   expect complaint(`"wells"`, `"max_turns": 0, "wells"`)
     == `well "A-1" has no steps_now, which every well needs if max_turns is used`
+  expect complaint(`"wells"`, `"min_gain_sm3d": 0, "wells"`)
+    == `well "A-1" has no steps_now, which every well needs if min_gain_sm3d is used`
   expect complaint(`"N-1"`, `"N-1", "hold": false`) == "accepted"
   expect complaint(`"depth_m"`, `"steps_now": 0, "hold": true, "depth_m"`) == "accepted"
 }
@@ -66,6 +68,28 @@ test "steps_now and max_turns are whole numbers, from 0 up to what can be counte
   expect complaint(`"depth_m"`, `"steps_now": 1000000000000, "depth_m"`) == "accepted"
   expect complaint(`"depth_m"`, `"steps_now": 10000000000000, "depth_m"`)
     == `well "A-2": steps_now is too much gas to count`
+}
+
+fn with_min_gain(value: Str) -> Text {
+  example
+    .replace(`"depth_m"`, `"steps_now": 0, "depth_m"`)
+    .replace(`"wells"`, "\"min_gain_sm3d\": {value}, \"wells\"")
+}
+
+test "min_gain_sm3d is a whole number from 0 to a billion" {
+  minimum = each(0, 16, 1_000_000_000)
+  expect parse(with_min_gain("{minimum}")).min_gain_sm3d == minimum
+  expect parse(example).min_gain_sm3d is none
+}
+
+test "any other min_gain_sm3d is refused by name" {
+  value = each("-1", "1000000001", "99999999999999999999", "1.5", `"2"`, "true", "null", "[]")
+  _ = parse(with_min_gain(value)) catch e {
+    expect e.message.starts_with(`"min_gain_sm3d": `)
+    return
+  }
+
+  panic("{value} is refused")
 }
 
 // What a reader sees of a name in a table.
