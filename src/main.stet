@@ -5,6 +5,7 @@ import cli
 import io
 import system
 import ./cutback
+import ./gain { weigh_gain }
 import ./network { Network }
 import ./platform
 import ./report { no_plan_message, report }
@@ -22,9 +23,10 @@ Options is cli.Cli { file as "FILE" }
 // It can read no clock and draw no random number, so a file always gives the same plan.
 fn answer(source: [u8]) -> Text uses nothing {
   network = Network(platform.parse(source))
-  plan = search.best_plan(network)
+  decision = weigh_gain(network, search.best_plan(network))
+  plan = decision.plan
   route = todays_plan(network).map(today => route_to(network, today, plan))
-  report(network, plan, route, cutback.cutbacks(network, plan))
+  report(network, plan, decision.passed_up, route, cutback.cutbacks(network, plan))
 }
 
 fn report_error(exit_code: u8, message: Str) -> u8 {

@@ -114,6 +114,21 @@ test "the plan keeps to the holds and max_turns, and says which wells they keep 
   expect_report(each("no_turns", "no_stable_flow", "held", "one_turn_left"))
 }
 
+test "a gain under the minimum is passed up, and the report is for today's settings" {
+  expect_report(each("gain_passed_up", "gain_within_holds"))
+}
+
+test "nothing is passed up if the gain reaches the minimum, or the plan turns nothing anyway" {
+  expect_report(each("gain_just_enough", "gain_of_zero", "gain_with_no_turns"))
+}
+
+test "settings that break a rule are left, however small the gain" {
+  name = each("over_the_limits", "no_stable_flow")
+  min_gain_sm3d = each<platform.DailyRate>(0, 1_000_000_000)
+  broken = Platform { ..platform.parse(case_file("{name}.json")), min_gain_sm3d }
+  expect answer(json.encode(broken)) == case_file("{name}.out")
+}
+
 test "with no plan, it prints nothing, gives the limits in force and exits with 4" with scenarios {
   with_tool(() => {
     start =

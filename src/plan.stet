@@ -16,6 +16,9 @@ const balance_bar = 0.05
 // units.
 pub const units_per_sm3 = 10_000_000
 
+// To the nearest tenth of a Sm3, as a report prints it.
+pub fn to_tenths(units: Int) -> Int { (units + units_per_sm3 / 20) / (units_per_sm3 / 10) }
+
 // One well's valve setting, and the liquid that it then gives in a day.
 pub data Point { steps: Size, liters: Size }
 

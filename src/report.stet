@@ -3,15 +3,23 @@ import json
 import printf
 import unicode
 import ./cutback { Cutback, covers_every_loss, steps_at, turns_down }
+import ./gain { printed_change }
+import ./leeway { leeway_of }
 import ./network { Network }
-import ./plan { Plan, obeys_rules, units_per_sm3 }
+import ./plan { Plan, obeys_rules, to_tenths }
 import ./platform { Compressor, Platform, Well }
 import ./reasons { why_shut }
 import ./route { Route, leads_to }
 import ./today { broken_rules, todays_plan }
 import ./turns { Turn, lists_the_turns, turns_each_once, turns_of }
 
-pub fn report(network: Network, plan: Plan, route: Route?, cutbacks: [Cutback]) -> Text {
+pub fn report(
+  network: Network,
+  plan: Plan,
+  passed_up: Plan?,
+  route: Route?,
+  cutbacks: [Cutback],
+) -> Text {
   proved require obeys_rules(network, network.platform.gas_capacity(), plan)
   proved require covers_every_loss(network, plan, cutbacks)
   proved require if route is some(way) { leads_to(network, way, plan) }
@@ -25,7 +33,9 @@ pub fn report(network: Network, plan: Plan, route: Route?, cutbacks: [Cutback]) 
   if not network.platform.pipelines.is_empty() { sections.push(pipelines(network, plan)) }
   if route is some(way) {
     sections.push(todays_settings(network, way.today, plan))
-    sections.push(turn_order(network.platform, way))
+    var turns = turn_order(network.platform, way)
+    if passed_up is some(best) { turns += passed_up_line(network.platform, way.today, best) }
+    sections.push(turns)
   }
 
   for index, lost in network.platform.compressors {
@@ -183,6 +193,13 @@ fn turn_order(platform: Platform, route: Route) -> Text {
   text
 }
 
+fn passed_up_line(platform: Platform, today: Plan, best: Plan) -> Text {
+  valves = leeway_of(platform).turns(best.steps()).with_noun("valve")
+  gain = tenths_text(printed_change(today.oil(platform), best.oil(platform)))
+  minimum = platform.min_gain_sm3d else panic("only a minimum passes a plan up")
+  "Turning {valves} would add {gain} Sm3/d of oil, under the minimum of {minimum.with_commas()}.\n"
+}
+
 fn cutback_order(platform: Platform, plan: Plan, lost: Compressor, cutback: Cutback) -> Text {
   proved require plan.points.size == platform.wells.size, turns_down(plan, cutback.stages)
 
@@ -264,11 +281,9 @@ fn table_of(rows: [List<Text>], numbers: Size) -> Text {
 // An exact amount of oil or water, to the nearest tenth of a Sm3.
 fn volume(units: Int) -> Text { tenths_text(to_tenths(units)) }
 
-// The difference of the two volumes as they're printed, so that the figures add up for a reader.
 fn change(from: Int, to: Int) -> Text {
-  tenths = to_tenths(to) - to_tenths(from)
+  tenths = printed_change(from, to)
   (if tenths < 0 { "-" } else { "+" }) + tenths_text(tenths.abs())
 }
 
-fn to_tenths(units: Int) -> Int { (units + units_per_sm3 / 20) / (units_per_sm3 / 10) }
 fn tenths_text(tenths: Int) -> Text { "{(tenths / 10).with_commas()}.{tenths % 10}" }

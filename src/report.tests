@@ -1,5 +1,5 @@
 import ./plan { Point, shut }
-import ./samples { platform_of, tired_well }
+import ./samples { platform_of, set_today, tired_well }
 
 test "volumes are rounded to a tenth" {
   expect [0, 499_999, 500_000, 12_349_600_000].map(units => volume(units))
@@ -37,6 +37,19 @@ test "a valve may be turned up, and from shut" {
     W         1  shut   4     40,000      150.0        350.0
 
     """
+}
+
+test "the line for a plan that's passed up has commas in its thousands" {
+  wells = 1200
+  platform = Platform {
+    ..set_today(platform_of(List.filled(wells, tired_well())), List.filled(wells, 0)),
+    min_gain_sm3d: 1_000_000_000,
+  }
+
+  today = Plan { points: List.filled(wells, shut) }
+  best = Plan { points: List.filled(wells, Point { steps: 4, liters: 500_000 }) }
+  expect passed_up_line(platform, today, best)
+    == "Turning 1,200 valves would add 180,000.0 Sm3/d of oil, under the minimum of 1,000,000,000.\n"
 }
 
 test "a name can't send control codes to the terminal" {
