@@ -115,7 +115,7 @@ test "the plan keeps to the holds and max_turns, and says which wells they keep 
 }
 
 test "a gain under the minimum is passed up, and the report is for today's settings" {
-  expect_report(each("gain_passed_up", "gain_within_holds"))
+  expect_report(each("gain_passed_up", "gain_within_holds", "gain_from_shut_well"))
 }
 
 test "nothing is passed up if the gain reaches the minimum, or the plan turns nothing anyway" {

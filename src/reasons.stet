@@ -7,12 +7,13 @@ import ./plan { Plan, is_allowed }
 import ./propose { Room, room_left }
 import ./survey { Menu, Surveyor, highest_steps, lowest_steps }
 
-// How many of a fine valve's settings are tried, to see whether one more turn would open its well.
+// How many of a fine valve's settings are tried, to see whether its well could be opened.
 const settings_tried = 100
 
 pub table Reason | text: Str {
   held           | "it is held shut"
   no_turns       | "no turns are left"
+  small_gain     | "it would add too little oil"
   no_setting     | "no valve step is above its minimum and within its maximum and the compressors"
   cannot_flow    | "it has no stable flow against its back pressure, or lift gas can't get into it"
   no_gain        | "it would add no oil, once its push on other wells is counted"
@@ -22,8 +23,9 @@ pub table Reason | text: Str {
   borderline     | "the plan that would open it fails the check for stable flow"
 }
 
-// Returns a reason for each well, which is none for an open one.
-pub fn why_shut(network: Network, plan: Plan) -> List<Reason?> {
+// Returns a reason for each well, which is none for an open one. `passed_up` is a better plan whose
+// gain was under the minimum.
+pub fn why_shut(network: Network, plan: Plan, passed_up: Plan? = none) -> List<Reason?> {
   platform = network.platform
   highest = highest_steps(platform)
   var surveyor = Surveyor(highest)
@@ -39,10 +41,19 @@ pub fn why_shut(network: Network, plan: Plan) -> List<Reason?> {
     if lowest > highest[index] { return :no_setting }
 
     // A well that the plan shuts has its turn already.
-    if is_out_of_turns and not leeway.is_turn(index, 0) {
-      settings = spread_over(index, lowest, min(highest[index], room.steps))
+    needs_a_turn = is_out_of_turns and not leeway.is_turn(index, 0)
+    if needs_a_turn or passed_up is not none {
+      var settings = spread_over(index, lowest, min(highest[index], room.steps))
         + menus[index].map(move => move.setting)
-      if would_add_oil(network, edit curves, plan, settings) { return :no_turns }
+
+      // The search may have found a narrow range that lies between those.
+      if passed_up is some(best) and best.points[index].steps > 0 {
+        settings.push(Setting { well: index, steps: best.points[index].steps })
+      }
+
+      if would_add_oil(network, edit curves, plan, settings) {
+        return if passed_up is none { :no_turns } else { :small_gain }
+      }
     }
 
     obstacle(menus[index], room)

@@ -1,12 +1,14 @@
 import ./balance { Setting }
-import ./platform { Compressor, Platform, Well }
+import ./gain { weigh_gain }
+import ./platform { Compressor, Pipeline, Platform, Well }
 import ./samples { platform_of, set_today, tired_well }
 import ./search { best_plan }
 import ./survey { Move }
 
 fn reasons_on(platform: Platform) -> List<Reason?> {
   network = Network(platform)
-  why_shut(network, best_plan(network))
+  decision = weigh_gain(network, best_plan(network))
+  why_shut(network, decision.plan, decision.passed_up)
 }
 
 test "a well that's no use says why" {
@@ -61,4 +63,54 @@ test "a well that the last turn shuts isn't short of a turn" {
   wet = Well { ..tired_well(), water_fraction: 0.9 }
   flooded = Platform { ..set_today(platform_of([wet]), [5]), water_limit_sm3d: 10, max_turns: 1 }
   expect reasons_on(flooded) == [:no_water_room]
+}
+
+test "a small gain is blamed only if that well could be opened alone for more oil" {
+  wells: List<Well> = [
+    tired_well("Open"),
+    tired_well("Good"),
+    Well { ..tired_well("Worse"), water_fraction: 0.8 },
+    Well { ..tired_well("Held"), hold: true },
+    Well { ..tired_well("Narrow"), min_injection_sm3d: 20_000, max_injection_sm3d: 25_000 },
+    Well { ..tired_well("Empty"), reservoir_bar: 20.0 },
+    Well { ..tired_well("Watered"), water_fraction: 1 },
+    Well { ..tired_well("Greedy"), min_injection_sm3d: 150_000, max_injection_sm3d: none },
+  ]
+
+  left = Platform {
+    ..set_today(platform_of(wells), [5, 0, 0, 0, 0, 0, 0, 0]),
+    max_turns: each<Size?>(none, 1),
+    min_gain_sm3d: 10_000,
+  }
+
+  expect reasons_on(left)
+    == [none, :small_gain, :small_gain, :held, :no_setting, :cannot_flow, :no_gain, :no_gas]
+  expect reasons_on(Platform { ..left, water_limit_sm3d: 600 })[1] == :no_water_room
+}
+
+test "a well that the passed-up plan opens with another's gas is still short of gas" {
+  wells: List<Well> = [tired_well("Open"), tired_well("Shut")]
+  left = Platform {
+    ..set_today(platform_of(wells), [10, 0]),
+    compressors: [Compressor { name: "K", capacity_sm3d: 100_000 }],
+    min_gain_sm3d: 10_000,
+  }
+
+  expect best_plan(Network(left)).steps() == [5, 5]
+  expect reasons_on(left) == [none, :no_gas]
+}
+
+test "a small gain is blamed where just one of a fine valve's settings would add oil" {
+  // With less gas it costs its neighbor more than it gives, and with more it makes too much water.
+  wet = Well { ..tired_well("Wet"), water_fraction: 0.85, pipeline: "P" }
+  held = Well { ..tired_well("Held"), hold: true, pipeline: "P" }
+  narrow = Platform {
+    ..set_today(platform_of([held, wet]), [500, 0]),
+    pipelines: [Pipeline { name: "P", length_m: 3000.0, diameter_mm: 100.0, into: none }],
+    valve_step_sm3d: 100,
+    water_limit_sm3d: 418,
+    min_gain_sm3d: 1,
+  }
+
+  expect reasons_on(narrow) == [none, :small_gain]
 }

@@ -29,7 +29,10 @@ pub fn report(
     totals(network, plan),
     "Valve settings (rates in Sm3/d, pressures in bar)\n" + valve_table(network, plan),
   ]
-  if plan.points.any(point => point.steps == 0) { sections.push(shut_wells(network, plan)) }
+  if plan.points.any(point => point.steps == 0) {
+    sections.push(shut_wells(network, plan, passed_up))
+  }
+
   if not network.platform.pipelines.is_empty() { sections.push(pipelines(network, plan)) }
   if route is some(way) {
     sections.push(todays_settings(network, way.today, plan))
@@ -151,9 +154,9 @@ spec fn shows_valve(platform: Platform, well: Well, steps: Int, row: [Text]) -> 
     }
 }
 
-fn shut_wells(network: Network, plan: Plan) -> Text {
+fn shut_wells(network: Network, plan: Plan, passed_up: Plan?) -> Text {
   var rows = List<List<Text>>()
-  for index, reason in why_shut(network, plan) {
+  for index, reason in why_shut(network, plan, passed_up) {
     if reason is some(why) { rows.push([network.platform.wells[index].name, why.text]) }
   }
 
