@@ -179,6 +179,60 @@ test "from any settings, an operator who follows the printed turns keeps every r
   _ = expect_true_to(drawn, printed)
 }
 
+// Rules 10 and 11, from nothing but the reports with the minimum and without it.
+fn expect_minimum_kept(plain: Platform, before: Str, min_gain_sm3d: platform.DailyRate) {
+  described = Platform { ..plain, min_gain_sm3d }
+  printed = answer(json.encode(described))
+  if before.contains("\nBreaks ") or before.contains("turn nothing.") {
+    expect printed == before
+    return
+  }
+
+  gain = printed_gain(before)
+  if gain.replace(",", "").to_float() is some(sm3d) and sm3d >= F64(min_gain_sm3d) {
+    expect printed == before
+    return
+  }
+
+  way = before.split_text("\n\n").first_where(section => section.starts_with("To reach"))
+    else panic("there's a way to the plan")
+  turns = way.lines().count(line => plain.wells.any(well => line.starts_with("{well.name} ")))
+  lines = "To reach the plan, turn nothing.\n"
+    + "Turning {turns} {if turns == 1 { "valve" } else { "valves" }} would add {gain} Sm3/d of oil, "
+    + "under the minimum of {min_gain_sm3d.with_commas()}.\n"
+  expect printed.contains(lines) and printed_gain(printed) == "0.0"
+  _ = expect_true_to(described, printed)
+}
+
+fn printed_gain(printed: Str) -> Text {
+  rest = printed.cut_text("which the plan changes by +").1 else return "0.0"
+  rest.cut('\n').0
+}
+
+test "a minimum changes the report only if it's over the gain, which is then the one passed up" {
+  set_time_limit(120s)
+  var drawn = drawn_with_today(u64(each(0..18)), 4)
+
+  // Most drawn settings break a rule, so this also starts from the plan for half of the water.
+  if each(false, true) {
+    drier = Platform { ..drawn, water_limit_sm3d: drawn.water_limit_sm3d / 2, max_turns: none }
+    drawn = set_today(drawn, (search.best_plan(Network(drier)) catch _ { return }).steps())
+  }
+
+  before = answer(json.encode(drawn)) catch search.NoPlan(_) {
+    expect answer(json.encode(Platform { ..drawn, min_gain_sm3d: 1000 })) fails search.NoPlan { .. }
+    return
+  }
+
+  whole = printed_gain(before).replace(",", "").cut('.').0.to_int() else panic("it's a number")
+  for minimum in [whole, whole + 1] { expect_minimum_kept(drawn, before, minimum) }
+}
+
+test "with too many combinations, the gain that's passed up is still the one printed before" {
+  set_time_limit(120s)
+  expect_minimum_kept(platform.parse(replan_example), replan_report, each(11, 12))
+}
+
 test "any well gets a true report from any setting" (well: Well, steps_now: u32) {
   set_time_limit(120s)
   odd = Well { ..well, name: "Odd", pipeline: none, hold: false }
