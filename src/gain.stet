@@ -1,12 +1,53 @@
 // Whether the best plan adds enough oil to be worth turning valves for.
+import ./leeway { keeps_to_today }
 import ./network { Network }
-import ./plan { Plan, is_allowed, to_tenths }
+import ./plan { Plan, exact_oil, is_allowed, obeys_rules, to_tenths }
+import ./platform { Platform }
 import ./today { todays_plan }
 
 // If the best plan is passed up, `plan` is today's settings.
 pub data Decision { plan: Plan, passed_up: Plan? = none }
 
+// Rule 10
+pub spec fn is_passed_up(network: Network, best: Plan) -> Bool {
+  platform = network.platform
+  platform.min_gain_sm3d is some(minimum)
+    and todays_plan(network) is some(today)
+    and obeys_rules(network, platform.gas_capacity(), today)
+    and best.steps() != today.steps()
+    and gain_in_tenths(platform, today, best) < 10 * minimum
+}
+
+// Each plan's oil is rounded to a tenth of a Sm3 first.
+spec fn gain_in_tenths(platform: Platform, today: Plan, best: Plan) -> Int {
+  (exact_oil(platform, best) + 500_000) / 1_000_000
+    - (exact_oil(platform, today) + 500_000) / 1_000_000
+}
+
 pub fn weigh_gain(network: Network, take best: Plan) -> Decision {
+  spec gas = network.platform.gas_capacity()
+  proved require obeys_rules(network, gas, best)
+  claim if is_passed_up(network, best) {
+    result.plan == todays_plan(network) and result.passed_up == best
+  } else {
+    result.plan == best and result.passed_up is none
+  }
+
+  // No minimum lets a plan break rules 1 to 4, or rule 8.
+  claim obeys_rules(network, gas, result.plan)
+  claim if keeps_to_today(network.platform, best.steps()) {
+    keeps_to_today(network.platform, result.plan.steps())
+  }
+
+  // Rounding never costs as much oil as the minimum, and never upsets a well for a tenth less.
+  spec least = (network.platform.min_gain_sm3d else 0) * 10_000_000
+  spec oil = exact_oil(network.platform, result.plan)
+  claim result.plan == best or exact_oil(network.platform, best) - oil < least
+  claim if least > 0 and todays_plan(network) is some(today) and obeys_rules(network, gas, today) {
+    result.plan.steps() == today.steps()
+      or oil - exact_oil(network.platform, today) > least - 1_000_000
+  }
+
   platform = network.platform
   if platform.min_gain_sm3d is some(minimum)
       and todays_plan(network) is some(today)

@@ -22,6 +22,11 @@ Options is cli.Cli { file as "FILE" }
 
 // It can read no clock and draw no random number, so a file always gives the same plan.
 fn answer(source: [u8]) -> Text uses nothing {
+  // The plan that's printed, or else the one that's passed up, is what the search found.
+  claim before report(_, printed, passed_up, _, _) {
+    any search.best_plan(_) returned best { best == (passed_up else printed) }
+  }
+
   network = Network(platform.parse(source))
   decision = weigh_gain(network, search.best_plan(network))
   plan = decision.plan

@@ -3,7 +3,7 @@ import json
 import printf
 import unicode
 import ./cutback { Cutback, covers_every_loss, steps_at, turns_down }
-import ./gain { printed_change }
+import ./gain { is_passed_up, printed_change }
 import ./leeway { leeway_of }
 import ./network { Network }
 import ./plan { Plan, obeys_rules, to_tenths }
@@ -24,6 +24,11 @@ pub fn report(
   proved require covers_every_loss(network, plan, cutbacks)
   proved require if route is some(way) { leads_to(network, way, plan) }
   proved require route?.today == todays_plan(network)
+  proved require if passed_up is some(best) {
+    is_passed_up(network, best) and plan == todays_plan(network)
+  } else {
+    not is_passed_up(network, plan)
+  }
 
   var sections: List<Text> = [
     totals(network, plan),
