@@ -19,7 +19,7 @@ pub spec fn is_passed_up(network: Network, best: Plan) -> Bool {
 }
 
 // Each plan's oil is rounded to a tenth of a Sm3 first.
-spec fn gain_in_tenths(platform: Platform, today: Plan, best: Plan) -> Int {
+pub spec fn gain_in_tenths(platform: Platform, today: Plan, best: Plan) -> Int {
   (exact_oil(platform, best) + 500_000) / 1_000_000
     - (exact_oil(platform, today) + 500_000) / 1_000_000
 }

@@ -3,8 +3,8 @@ import json
 import printf
 import unicode
 import ./cutback { Cutback, covers_every_loss, steps_at, turns_down }
-import ./gain { is_passed_up, printed_change }
-import ./leeway { leeway_of }
+import ./gain { gain_in_tenths, is_passed_up, printed_change }
+import ./leeway { leeway_of, valves_turned }
 import ./network { Network }
 import ./plan { Plan, obeys_rules, to_tenths }
 import ./platform { Compressor, Platform, Well }
@@ -25,7 +25,9 @@ pub fn report(
   proved require if route is some(way) { leads_to(network, way, plan) }
   proved require route?.today == todays_plan(network)
   proved require if passed_up is some(best) {
-    is_passed_up(network, best) and plan == todays_plan(network)
+    is_passed_up(network, best)
+      and plan == todays_plan(network)
+      and best.points.size == plan.points.size
   } else {
     not is_passed_up(network, plan)
   }
@@ -202,6 +204,24 @@ fn turn_order(platform: Platform, route: Route) -> Text {
 }
 
 fn passed_up_line(platform: Platform, today: Plan, best: Plan) -> Text {
+  proved require platform.wells.all(well => well.steps_now is not none)
+  proved require best.points.size == platform.wells.size
+  spec turns = valves_turned(platform, best.steps())
+  spec tenths = gain_in_tenths(platform, today, best)
+  claim if tenths >= 0 and platform.min_gain_sm3d is some(least) {
+    result
+      == "Turning "
+        + decimal_with_commas(turns)
+        + (if turns == 1 { " valve" } else { " valves" })
+        + " would add "
+        + decimal_with_commas(tenths / 10)
+        + "."
+        + signed_decimal(tenths % 10)
+        + " Sm3/d of oil, under the minimum of "
+        + decimal_with_commas(least)
+        + ".\n"
+  }
+
   valves = leeway_of(platform).turns(best.steps()).with_noun("valve")
   gain = tenths_text(printed_change(today.oil(platform), best.oil(platform)))
   minimum = platform.min_gain_sm3d else panic("only a minimum passes a plan up")
