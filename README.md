@@ -94,16 +94,34 @@ first those that go down, then those that go up, each in the file's order. On an
     S-2       2  shut     4    240,000      873.9      1,127.2
     Make turns with the same number together.
 
+## Leaving the valves alone for a small gain
+`min_gain_sm3d` is the least oil that's worth turning valves for. The plan is found as above, and its
+gain is the change in oil that the report would print. If that's less than the minimum, the plan is
+passed up, and the whole report, cutbacks included, is for today's settings. With
+`"min_gain_sm3d": 12` added to examples/replan.json:
+
+    To reach the plan, turn nothing.
+    Turning 3 valves would add 11.9 Sm3/d of oil, under the minimum of 12.
+
+In such a report, a shut well that isn't held, and could be opened for more oil with no other change,
+has the reason "it would add too little oil". If the gain is the minimum or more, or the plan turns
+nothing anyway, the report is the same as without the field.
+
+**The minimum is ignored if today's settings break a rule.** They can't be the plan, so you're told
+to turn valves even for a small gain, or a loss.
+
 ## When the plan is the best
 Count each well's choices: shut, and each step that's above its minimum and within both its maximum
 and the compressors' total. Multiply the wells' counts. **Where that is 5,000 or less, no allowed
 plan has more oil than the printed one,** since every combination is tried. That can take a few
 seconds. With holds or `max_turns`, count only the combinations that respect them. With one turn,
-that's about the sum of the wells' counts.
+that's about the sum of the wells' counts. If a plan is passed up for `min_gain_sm3d`, the promise is
+about that plan, and not today's settings.
 
 The same goes for where each cutback ends. There, count only the steps that are no higher than the
 plan's, so a cutback may be within the limit when its plan isn't. But one with nothing to cut stays
-empty, even if turning down a held valve, or more valves than `max_turns`, would add oil.
+empty, even if turning down a held valve, more valves than `max_turns`, or one that's left alone for
+`min_gain_sm3d` would add oil.
 
 Above the limit the search does its best, and can fall short. It does worse where wells depend on
 each other's gas to lighten a tall riser. These trials were on random platforms, with valves made
@@ -137,6 +155,7 @@ in `_sm3d` are whole numbers of standard cubic meters a day. A field with a defa
 | `valve_step_sm3d` | the gas in one step of a valve | |
 | `water_limit_sm3d` | the most water that the platform can handle | |
 | `max_turns` | the most valves that the plan may set differently from today, 0 or more | no limit |
+| `min_gain_sm3d` | the least gain in oil that's worth turning valves for, from 0 to 1,000,000,000 | any gain |
 | `compressors` | a list, each with a `name` and a `capacity_sm3d` | |
 | `fluid` | `oil_kg_m3`, `water_kg_m3`, `gas_gravity`, `liquid_viscosity_cp` | 850, 1030, 0.7, 1.5 |
 | **`pipelines`** | a list, each with these: | none |
@@ -156,7 +175,7 @@ in `_sm3d` are whole numbers of standard cubic meters a day. A field with a defa
 | `min_injection_sm3d` | an open well gets more than this | |
 | `max_injection_sm3d` | and no more than this | no limit |
 | `pipeline` | the pipeline whose inlet it feeds | the separator |
-| `steps_now` | its valve today, with 0 for shut. Every well needs it if any has it, or with `hold` or `max_turns` | not given |
+| `steps_now` | its valve today, with 0 for shut. Every well needs it if any has it, or with `hold`, `max_turns` or `min_gain_sm3d` | not given |
 | `hold` | `true` to keep it at `steps_now` in the plan | `false` |
 
 ## The model
@@ -187,13 +206,20 @@ plan, every stage on the way to it and every stage of a cutback have passed it:
 
 These are proved too:
 - With 5,000 combinations or fewer, each one that's within the gas goes to the solver, and none of
-  the allowed plans that come back has more oil than the printed one. The same goes for the end of
-  each cutback that has something to cut. For the plan, that counts the combinations that respect
-  the holds and `max_turns`. None that has as much oil takes fewer turns, and there's "no plan" only
-  if none that comes back is allowed. A file without today's settings always gets a plan.
+  the allowed plans that come back has more oil than the printed one, or than the one that's passed
+  up if there is one. The same goes for the end of each cutback that has something to cut. For the
+  plan, that counts the combinations that respect the holds and `max_turns`. None that has as much
+  oil takes fewer turns, and there's "no plan" only if none that comes back is allowed. A file
+  without today's settings always gets a plan.
 - On a platform of any size, the plan moves no held valve, and no more valves than `max_turns`. If
   today's settings keep the rules at the rates that the solver gives them, there's a plan, and it has
   more oil or is today's settings.
+- The plan that the search finds is passed up just when it turns a valve, today's settings keep the
+  rules, and its gain is under `min_gain_sm3d`, with each plan's oil rounded to a tenth. Today's
+  settings are then the plan, and otherwise it's the one that was found. Before rounding, the oil
+  that's passed up is still less than the minimum, and a gain that's taken from settings that keep
+  the rules is less than 0.1 Sm3/d short of it.
+- The line for a plan that's passed up has that plan's number of turns, its gain and the minimum.
 - The stages on the way start from `steps_now` and end at the plan, and there are none only if it
   turns nothing. Each stage turns a valve, and no valve is turned twice.
 - The list of rules that today's settings break is empty just when, at those rates, they keep them all.
@@ -216,6 +242,9 @@ are only tested:
   5% above and below. It's a test of slopes, so it says nothing of a large upset, or of the moments
   while a valve is being turned.
 - That the promise of the most oil also holds for a cutback with nothing to cut.
+- That `min_gain_sm3d` changes nothing else. So it's only tested that the report is the same as
+  without it unless a plan is passed up, and that the gain that's passed up is the one printed
+  without it. The tests compare the two reports, on drawn platforms and on one of 60 wells.
 - Which turn goes next on the way to the plan, which turns go together, and which rules today's
   settings are said to break.
 - That the cheapest safe cut goes first, and that cuts go together only if none is safe alone.

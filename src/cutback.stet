@@ -72,7 +72,8 @@ spec fn turns_one_at_most(before: Plan, after: Plan) -> Bool {
   }
 }
 
-// Rule 6, for a cutback that has something to cut. `best_plan` claims it for one that hasn't.
+// Rule 6, for a cutback that has something to cut. `best_plan` claims it for one that hasn't,
+// unless its plan is passed up.
 spec fn keeps_the_most(network: Network, plan: Plan, gas_left: Int, cutback: Cutback) -> Bool {
   opaque
 
