@@ -116,7 +116,8 @@ and the compressors' total. Multiply the wells' counts. **Where that is 5,000 or
 plan has more oil than the printed one,** since every combination is tried. That can take a few
 seconds. With holds or `max_turns`, count only the combinations that respect them. With one turn,
 that's about the sum of the wells' counts. If a plan is passed up for `min_gain_sm3d`, the promise is
-about that plan, and not today's settings.
+about that plan, and not today's settings. The promise also rests on the solver finding each
+combination's flowing point, which it can fail to do (see "Where the proofs stop").
 
 The same goes for where each cutback ends. There, count only the steps that are no higher than the
 plan's, so a cutback may be within the limit when its plan isn't. But one with nothing to cut stays
@@ -202,42 +203,47 @@ plan, every stage on the way to it and every stage of a cutback have passed it:
 - Each open well is at a **stable flowing point**, by the model's pressures. It's within 0.05 bar of
   its back pressure. It has pressure to spare at 5% less flow and is short at 5% more, whether or
   not the pipelines respond. The casing is at least 5 bar above the tubing at its valve.
-- Where open wells share pipelines, the feedback that's worked out for each pipeline is less than 1.
+- Open wells that share pipelines are stable together, by the program's estimate: one more bar of
+  back pressure wouldn't slow them enough to add another bar.
 
-These are proved too:
-- With 5,000 combinations or fewer, each one that's within the gas goes to the solver, and none of
-  the allowed plans that come back has more oil than the printed one, or than the one that's passed
-  up if there is one. The same goes for the end of each cutback that has something to cut. For the
-  plan, that counts the combinations that respect the holds and `max_turns`. None that has as much
-  oil takes fewer turns, and there's "no plan" only if none that comes back is allowed. A file
-  without today's settings always gets a plan.
+These are proved too. The solver is the part that finds the wells' rates for given valve settings.
+- With 5,000 combinations or fewer, each one that respects the gas, the holds and `max_turns` goes to
+  the solver. Of its answers that keep the rules, none has more oil than the plan that's found, or as
+  much with fewer turns. There's "no plan" only if none keeps them.
+- The same goes for the oil at the end of a cutback that has something to cut.
+- A file without today's settings always gets a plan.
 - On a platform of any size, the plan moves no held valve, and no more valves than `max_turns`. If
-  today's settings keep the rules at the rates that the solver gives them, there's a plan, and it has
-  more oil or is today's settings.
-- The plan that the search finds is passed up just when it turns a valve, today's settings keep the
-  rules, and its gain is under `min_gain_sm3d`, with each plan's oil rounded to a tenth. Today's
-  settings are then the plan, and otherwise it's the one that was found. Before rounding, the oil
-  that's passed up is still less than the minimum, and a gain that's taken from settings that keep
-  the rules is less than 0.1 Sm3/d short of it.
+  today's settings keep the rules, there's a plan, and it has more oil or is today's settings.
+- The plan that's found is the one printed, unless it's passed up for today's settings. That
+  happens just when it turns a valve, today's settings keep the rules, and its printed gain is under
+  `min_gain_sm3d`. Rounding never passes up a gain that reaches the minimum, and lets through only
+  one that's within 0.1 Sm3/d of it.
 - The line for a plan that's passed up has that plan's number of turns, its gain and the minimum.
 - The stages on the way start from `steps_now` and end at the plan, and there are none only if it
   turns nothing. Each stage turns a valve, and no valve is turned twice.
-- The list of rules that today's settings break is empty just when, at those rates, they keep them all.
+- The list of rules that today's settings break is empty just when they keep them all.
 - There's a cutback for each compressor, which ends within what the others can give. It's empty just
   when they're enough. Each stage turns a valve down and opens none, no valve is turned twice, and
   only the last stage turns several.
 - The table for a cutback, or for the way to the plan, has a row for each turn of a valve and no
-  other, stage by stage, with the right well, order, and steps from and to. The tables of the plan's
-  and today's settings have each well's steps and gas.
+  other, stage by stage, with the right well, order, and steps from and to. A table of settings has
+  each well's steps and gas.
 - Each well, and each pipeline on its way to the separator, is joined just once to the pipeline that
   it names.
 
-**Where the proofs stop.** They cover the runs that finish, and don't rule out a crash. These jobs
-are only tested:
+### Where the proofs stop
+**That the solver finds a flowing point wherever there is one is only tested,** against a scan of the
+pressure in one riser. The promise of the most oil rests on that, and so do "no plan" and whether
+today's settings keep the rules. If it misses one, the report can shut a well that could flow, or say
+that today's settings have no stable flow when they do. It's known to miss some where the lift gas
+has only a few bar to spare (REVIEWS.md has a case). It gives one point for each combination, at the
+faster of a well's stable rates, and in whole liters a day (NOTES.md has both rules).
+
+The proofs cover the runs that finish, and don't rule out a crash. These jobs are only tested too:
 - The pressures in a tubing, a casing and a pipeline, against textbook cases, and the back pressure
   at each well, against a plain walk down the pipelines. The proofs take these as given, along with
   the gas, oil and water that a well's setting and rate put into them.
-- Working out the feedback, and that keeping it below 1 brings the wells back when they're disturbed
+- The estimate for wells that share pipelines, and that they really come back when they're disturbed
   together. The tests try every group of wells on small platforms, and follow the rates in time from
   5% above and below. It's a test of slopes, so it says nothing of a large upset, or of the moments
   while a valve is being turned.
@@ -248,17 +254,15 @@ are only tested:
 - Which turn goes next on the way to the plan, which turns go together, and which rules today's
   settings are said to break.
 - That the cheapest safe cut goes first, and that cuts go together only if none is safe alone.
-- Reading the file, laying the rows out as text, the report's other figures, and why a well is shut.
-  A test reads the printed settings, turns and cutbacks back on drawn platforms, follows them as an
-  operator would, and checks the rules again at every stage.
+- Reading the file, why a well is shut, and the report's other figures.
+- Putting the report together: laying out the rows, and printing the right table or line under each
+  heading. A test reads the printed settings, turns and cutbacks back on drawn platforms, follows
+  them as an operator would, and checks the rules again at every stage.
 
-The proofs hold the model only to within that 0.05 bar, which on a flat curve is a lot of water.
-That the wells settle within 0.1 Sm3/d of the planned water is only tested, on small platforms. So
-leave a margin in the water limit.
+A planned rate is proved to balance only to within 0.05 bar, and on some wells that much pressure
+moves a lot of water. That the wells settle within 0.1 Sm3/d of the planned water is only tested, on
+small platforms. So leave a margin in the water limit.
 
-**That the solver finds a combination's flowing point, wherever it has one, is only tested,**
-against a scan of the pressure in one riser. The promise of the most oil rests on that: a solver
-that found none would meet all that's proved. It gives one point for each combination, at the faster
-of a well's stable rates, and in whole liters a day (NOTES.md has both rules). Above 5,000
-combinations, nothing is proved about the oil but that it's no less than allowed settings give
-today, and the tests compare the search with trying everything on small platforms.
+Above 5,000 combinations, all that's proved of the oil is that the plan has no less than today's
+settings, if those keep the rules. The tests compare the search with trying everything on small
+platforms.
